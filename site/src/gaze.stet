@@ -1,0 +1,58 @@
+// The dog's eyes, which sweep from wall to wall unless the player holds them.
+import ./room { Place, Position, Sight, distance }
+
+// The eyes turn back at these points, just past the middles of the outermost places.
+pub const leftmost = 400
+pub const rightmost = 11_500
+
+// Guilt slows the eyes while they're this near the evidence.
+const guilty_reach = 450
+
+// Millimeters in a tick. It's at least 2, so that even guilty eyes keep moving.
+pub type Speed = Int where 2 <= it <= 100
+
+// How the eyes moved in the last tick. The slower they go, the more it interests the owner.
+pub table Pace | interest: Int {
+  drifting     | 0
+  lingering    | 2
+  frozen       | 3
+}
+
+// All that the owner can see in the dog's face in one tick.
+pub data Glimpse { sight: Sight, pace: Pace }
+
+pub type Gaze {
+  pub readonly position: Position,
+  pub readonly is_going_right: Bool = true,
+  pub readonly pace: Pace = :drifting,
+}
+  claim leftmost <= @position <= rightmost
+
+pub fn Gaze.new(start: Place) -> Gaze { Gaze { position: start.middle } }
+
+pub fn Gaze.step(edit self, is_held: Bool, speed: Speed, evidence: Place) {
+  // Holding freezes the eyes, and nothing else does.
+  claim is_held == (@position == old @position)
+  claim is_held == (@pace == :frozen)
+  claim if is_held { @is_going_right == old @is_going_right }
+  claim distance(@position, old @position) <= speed
+
+  if is_held {
+    @pace = :frozen
+    return
+  }
+
+  if @position == rightmost { @is_going_right = false }
+  if @position == leftmost { @is_going_right = true }
+  @pace = if distance(@position, evidence.middle) <= guilty_reach { :lingering } else { :drifting }
+  stride = if @pace == :lingering { speed / 2 } else { speed }
+  @position = if @is_going_right {
+    min(@position + stride, rightmost)
+  } else {
+    max(@position - stride, leftmost)
+  }
+}
+
+pub fn Gaze.seen_from(self, owner: Position) -> Glimpse {
+  Glimpse { sight: room.sight_at(@position, owner), pace: @pace }
+}
