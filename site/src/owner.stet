@@ -1,0 +1,133 @@
+// The owner, who walks about and searches, and stops now and then to look at the dog.
+import ./gaze { Glimpse }
+import ./mind { Mind, Reason }
+import ./night { Tempo, Ticks }
+import ./room { Place, Position, distance }
+
+pub const search_ticks = 330
+
+// The time between her glances is uneven, so that the player can't just count. It's always shorter
+// than a search, which leaves one last chance to lure her away.
+const ticks_between_glances: [Ticks; 7] = [200, 310, 250, 320, 220, 290, 260]
+
+// She's `turning` for a moment before she looks, which is the player's warning.
+pub type Attention = busy | turning | looking
+
+// What one tick can turn up.
+pub type Finding = shiftiness | search(place: Place, reason: Reason)
+
+type Progress = Int where 0 <= it < search_ticks
+type Beat = Int where 0 <= it < 7
+
+pub type Owner {
+  pub readonly mind: Mind,
+  pub readonly position: Position,
+  pub readonly attention: Attention = :busy,
+  // How long she has been searching where she stands.
+  pub readonly ticks_searched: Progress = 0,
+  // How long it is until her attention changes.
+  ticks_left: Ticks = ticks_between_glances[0],
+  beat: Beat = 0,
+}
+
+pub fn Owner.new(mind: Mind, position: Position) -> Owner { Owner { mind, position } }
+
+// She has no plan apart from her suspicions, so she changes course as soon as they do.
+pub fn Owner.goal(self) -> Place { @mind.prime_place(@position) }
+
+pub fn Owner.is_at_goal(self) -> Bool { @position == @goal().stand }
+
+pub fn Owner.has_searched(self, place: Place) -> Bool { @mind.lead(place).is_searched }
+
+pub fn Owner.step(edit self, glimpse: Glimpse, tempo: Tempo) -> Finding? {
+  // While she's busy, she's either walking straight to her goal or searching it.
+  claim if old @attention == :busy {
+    goal = old @goal()
+    distance(@position, goal.stand) == max(distance(old @position, goal.stand) - tempo.walk, 0)
+  }
+
+  claim if old @attention != :busy {
+    @position == old @position and @ticks_searched == old @ticks_searched
+  }
+
+  claim if old @attention == :busy and not old @is_at_goal() { @ticks_searched == 0 }
+  claim if old @attention == :busy and old @is_at_goal() {
+    @ticks_searched == (old @ticks_searched + 1) % search_ticks
+  }
+
+  // A search ends just when she has spent the full time at the place that appeals to her most.
+  claim (result is some(:search(_, _)))
+    == (old @attention == :busy and old @is_at_goal() and old @ticks_searched == search_ticks - 1)
+  claim if result is some(:search(place, reason)) {
+    @position == place.stand and reason == old @mind.lead(place).reason() and every other: Place {
+      old @mind.appeal(other, @position) <= old @mind.appeal(place, @position)
+    }
+  }
+
+  claim every place: Place {
+    is_just_searched = result is some(:search(searched, _)) and searched == place
+    @has_searched(place) == (old @has_searched(place) or is_just_searched)
+  }
+
+  claim if result == some(:shiftiness) { old @attention == :looking and glimpse.sight != :owner }
+
+  finding: Finding? = match @attention {
+    :busy => @pursue_goal(tempo)
+    :turning => none
+    :looking => if @mind.watch(glimpse) { some(:shiftiness) } else { none }
+  }
+
+  @count_down(tempo)
+  finding
+}
+
+fn Owner.pursue_goal(edit self, tempo: Tempo) -> Finding? {
+  goal = @goal()
+  if @position != goal.stand {
+    @position += (goal.stand - @position).clamp(-tempo.walk, tempo.walk)
+    @ticks_searched = 0
+    return none
+  }
+
+  if @ticks_searched < search_ticks - 1 {
+    @ticks_searched += 1
+    return none
+  }
+
+  reason = @mind.lead(goal).reason()
+  @ticks_searched = 0
+  @mind.rule_out(goal)
+  :search(goal, reason)
+}
+
+fn Owner.count_down(edit self, tempo: Tempo) {
+  if @ticks_left > 1 {
+    @ticks_left -= 1
+    return
+  }
+
+  match @attention {
+    :busy => @switch_to(:turning, tempo.turn)
+    :turning => @switch_to(:looking, tempo.glance)
+    :looking => {
+      @beat = (@beat + 1) % ticks_between_glances.size
+      @switch_to(:busy, ticks_between_glances[@beat])
+    }
+  }
+}
+
+fn Owner.switch_to(edit self, attention: Attention, ticks: Ticks) {
+  @attention = attention
+  @ticks_left = ticks
+}
+
+// Unless she's looking at the dog, it makes no difference to her what his eyes are doing.
+pub proof fn learns_only_while_looking(owner: Owner, one: Glimpse, other: Glimpse, tempo: Tempo) {
+  require owner.attention != :looking
+  claim after_step(owner, one, tempo) == after_step(owner, other, tempo)
+}
+
+fn after_step(take owner: Owner, glimpse: Glimpse, tempo: Tempo) -> (Owner, Finding?) {
+  finding = owner.step(glimpse, tempo)
+  (owner, finding)
+}
