@@ -1,0 +1,64 @@
+// The clues that the owner has written down, and the accusation that they add up to.
+import ./mind { Reason }
+import ./room { Place }
+import ./stash { Item, Suspect }
+
+pub type Clue = shiftiness | found(item: Item, place: Place, reason: Reason)
+pub data Note { key tick: Int, clue: Clue }
+
+pub fn Clue.suspect(self) -> Suspect {
+  match self {
+    :shiftiness => :dog
+    :found(item, _, _) => item.suspect
+  }
+}
+
+pub fn Clue.is_from(self, place: Place) -> Bool { self is :found(_, at, _) and at == place }
+
+pub fn Clue.is_plate(self) -> Bool { self is :found(:plate, _, _) }
+
+pub fn count_against(notes: [Note], suspect: Suspect) -> Size {
+  notes.count(note => note.clue.suspect() == suspect)
+}
+
+pub type Accusation = dog | cat | toddler | cat_and_toddler | nobody
+
+// The plate settles it. Otherwise she goes by the most clues, and a tie goes against the dog.
+pub fn accuse(notes: [Note]) -> Accusation {
+  spec against_dog = count_against(notes, :dog)
+  spec against_cat = count_against(notes, :cat)
+  spec against_toddler = count_against(notes, :toddler)
+  spec has_plate = notes.any(note => note.clue.is_plate())
+  claim (result == :nobody) == notes.is_empty()
+  claim (result == :dog)
+    == (has_plate or (against_dog > 0 and against_dog >= max(against_cat, against_toddler)))
+  claim if result == :cat { against_cat > max(against_dog, against_toddler) }
+  claim if result == :toddler { against_toddler > max(against_dog, against_cat) }
+  claim if result == :cat_and_toddler { against_cat == against_toddler > against_dog }
+
+  // Nobody is ever accused without a clue against them.
+  claim if result == :dog { against_dog > 0 }
+  claim if result is :cat | :cat_and_toddler { against_cat > 0 }
+  claim if result is :toddler | :cat_and_toddler { against_toddler > 0 }
+
+  if notes.is_empty() { return :nobody }
+  dog = count_against(notes, :dog)
+  cat = count_against(notes, :cat)
+  toddler = count_against(notes, :toddler)
+  if notes.any(note => note.clue.is_plate()) or dog >= max(cat, toddler) { return :dog }
+  if cat == toddler { return :cat_and_toddler }
+  if cat > toddler { :cat } else { :toddler }
+}
+
+pub type Stars = Int where 0 <= it <= 3
+
+// One star is for lasting until bedtime, two for escaping the blame as well, and three for getting
+// someone else blamed without a single clue against the dog.
+pub fn stars_for(notes: [Note]) -> Stars {
+  if notes.any(note => note.clue.is_plate()) { return 0 }
+  match accuse(notes) {
+    :dog => 1
+    :nobody => 2
+    else => if count_against(notes, :dog) == 0 { 3 } else { 2 }
+  }
+}

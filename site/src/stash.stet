@@ -1,0 +1,55 @@
+// What's hidden where. The dog knows all of it, and the owner has to search.
+import random { Rng }
+import ./room { Place }
+
+pub table Suspect | label: Str {
+  cat             | "Cat"
+  toddler         | "Toddler"
+  dog             | "You"
+}
+
+pub table Item | suspect: Suspect | phrase: Str                            | outcry: Str {
+  plate        | :dog             | "the cake plate, licked clean"         | "The PLATE! Biscuit!"
+  paw_print    | :dog             | "a big paw print in jam"               | "That's a very big paw print."
+  collar       | :dog             | "his name tag, caked in crumbs"        | "Isn't this your name tag?"
+  whiskers     | :cat             | "cream all over her whiskers"          | "Cream on your whiskers, madam?"
+  fur          | :cat             | "a tuft of gray fur, stiff with icing" | "Cat fur. With icing on it!"
+  ribbon       | :cat             | "the cake ribbon, clawed to shreds"    | "Who clawed the cake ribbon?"
+  hands        | :toddler         | "two extremely sticky hands"           | "Why are you so sticky?"
+  spoon        | :toddler         | "a very small spoon, recently used"    | "A tiny spoon. Recently used."
+  sock         | :toddler         | "a little sock, full of sprinkles"     | "A sock full of sprinkles!"
+}
+
+type MinorItem = Item where it != :plate
+
+const traces_of_dog: List<MinorItem> = [:paw_print, :collar]
+
+// Every place hides one thing, and the plate is hidden at the place called `evidence`.
+pub type Stash { items: [Item; room.place_count], pub readonly evidence: Place }
+  claim every place: Place { (@items[Int(place)] == :plate) == (place == @evidence) }
+
+pub fn Stash.item_at(self, place: Place) -> Item { @items[Int(place)] }
+
+// Hides the plate in a piece of furniture, and fills the rest with traces and red herrings.
+pub fn Stash.deal(edit rng: Rng, traces: Size) -> Stash {
+  evidence = room.furniture[rng.below(room.furniture.size)]
+  var herrings: List<MinorItem> = [:fur, :spoon, :ribbon, :sock]
+  rng.shuffle(edit herrings)
+  var spare = rng.sample(traces_of_dog, traces) + herrings
+  spare.truncate(room.furniture.size - 1)
+  rng.shuffle(edit spare)
+
+  var items = [Item.plate; room.place_count]
+  for i, place in Place.all {
+    invariant every done in 0..i { (items[done] == :plate) == (done == Int(evidence)) }
+
+    items[i] = match place {
+      _ if place == evidence => :plate
+      :cat => :whiskers
+      :toddler => :hands
+      else => spare.pop() else panic("there's an item for each piece of furniture")
+    }
+  }
+
+  Stash { items, evidence }
+}
