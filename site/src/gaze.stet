@@ -6,7 +6,7 @@ pub const leftmost = 400
 pub const rightmost = 11_500
 
 // Guilt slows the eyes while they're this near the evidence.
-const guilty_reach = 450
+const guilty_reach = 600
 
 // Millimeters in a tick. It's at least 2, so that even guilty eyes keep moving.
 pub type Speed = Int where 2 <= it <= 100
@@ -14,8 +14,8 @@ pub type Speed = Int where 2 <= it <= 100
 // How the eyes moved in the last tick. The slower they go, the more it interests the owner.
 pub table Pace | interest: Int {
   drifting     | 0
-  lingering    | 2
-  frozen       | 3
+  lingering    | 4
+  frozen       | 5
 }
 
 // All that the owner can see in the dog's face in one tick.

@@ -1,6 +1,6 @@
 test "left alone, the eyes cross every place in order and come back" {
   var gaze = Gaze(:curtains), crossed: List<Place> = [:curtains]
-  for _ in 0..760 {
+  for _ in 0..780 {
     gaze.step(false, 30, :sofa)
     place = room.place_at(gaze.position)
     if crossed.last() != place { crossed.push(place) }

@@ -15,9 +15,9 @@ test "with nothing to go on, she starts with the nearest place" {
 }
 
 test "a stare has to be long enough to pay for the walk" {
-  // The piano is 8,900 mm further than the curtains, which costs 178 points, at 3 points a tick.
+  // The piano is 8,900 mm further than the curtains, which costs 178 points, at 5 points a tick.
   var mind = open_mind()
-  _ = watch_for(edit mind, 59, :place(:piano))
+  _ = watch_for(edit mind, 35, :place(:piano))
   expect mind.prime_place(1500) == :curtains
   _ = watch_for(edit mind, 1, :place(:piano))
   expect mind.prime_place(1500) == :piano
@@ -29,7 +29,7 @@ test "a passing look is no stare, but guilty lingering is" {
   _ = watch_for(edit mind, 60, :place(:sofa), pace: :drifting)
   expect mind.lead(:sofa).suspicion() == 300
   _ = watch_for(edit mind, 60, :place(:sofa), pace: :lingering)
-  expect mind.lead(:sofa).suspicion() == 420
+  expect mind.lead(:sofa).suspicion() == 540
 }
 
 test "she notices the place that he keeps avoiding, until he looks at it" {
@@ -52,7 +52,7 @@ test "a searched place can be ignored safely, but a stare brings her back" {
   _ = watch_for(edit mind, 2000, :owner)
   expect mind.lead(:cat).suspicion() == 100
   _ = watch_for(edit mind, 100, :place(:cat))
-  expect mind.lead(:cat).suspicion() == 400
+  expect mind.lead(:cat).suspicion() == 600
 }
 
 test "she finds him shifty if he won't meet her eye, and a look now and then prevents it" {

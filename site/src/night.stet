@@ -12,10 +12,10 @@ pub data Tempo { gaze: Speed, walk: Speed, turn: Ticks, glance: Ticks }
 
 // A night's `traces` are the clues against the dog that lie about, apart from the plate.
 pub table Night | cake: Str       | bedtime: Ticks | traces: Size | tempo: Tempo {
-  sponge        | "Sponge cake"   | 6000           | 0            | Tempo { gaze: 30, walk: 20, turn: 110, glance: 240 }
-  carrot        | "Carrot cake"   | 7000           | 1            | Tempo { gaze: 34, walk: 24, turn: 90, glance: 220 }
+  sponge        | "Sponge cake"   | 7000           | 0            | Tempo { gaze: 30, walk: 24, turn: 100, glance: 230 }
+  carrot        | "Carrot cake"   | 7500           | 1            | Tempo { gaze: 34, walk: 26, turn: 90, glance: 220 }
   birthday      | "Birthday cake" | 8000           | 2            | Tempo { gaze: 39, walk: 28, turn: 70, glance: 200 }
-  wedding       | "Wedding cake"  | 9000           | 2            | Tempo { gaze: 46, walk: 34, turn: 50, glance: 170 }
+  wedding       | "Wedding cake"  | 9000           | 2            | Tempo { gaze: 45, walk: 30, turn: 50, glance: 190 }
 }
 
 pub fn Night.next(self) -> Night? { Night.all.get(Int(self) + 1) }

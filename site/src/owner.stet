@@ -4,11 +4,11 @@ import ./mind { Mind, Reason }
 import ./night { Tempo, Ticks }
 import ./room { Place, Position, distance }
 
-pub const search_ticks = 330
+pub const search_ticks = 300
 
 // The time between her glances is uneven, so that the player can't just count. It's always shorter
 // than a search, which leaves one last chance to lure her away.
-const ticks_between_glances: [Ticks; 7] = [200, 310, 250, 320, 220, 290, 260]
+const ticks_between_glances: [Ticks; 7] = [200, 280, 240, 290, 220, 270, 250]
 
 // She's `turning` for a moment before she looks, which is the player's warning.
 pub type Attention = busy | turning | looking

@@ -21,7 +21,7 @@ test "she walks to her best hunch, breaks off to glance at the dog, and then fin
   expect run(edit owner, 100, eye_contact) == [] and owner.attention == :looking
   expect run(edit owner, 200, eye_contact) == [] and owner.attention == :busy
   expect owner.ticks_searched == 150
-  expect run(edit owner, 179, eye_contact) == []
+  expect run(edit owner, 149, eye_contact) == []
   expect run(edit owner, 1, eye_contact) == [:search(:armchair, :hunch)]
   expect owner.goal() != :armchair
 }

@@ -1,0 +1,113 @@
+// One whole game, which joins the dog's eyes, the owner and her notebook, a tick at a time.
+import random { Rng }
+import ./gaze { Gaze, Glimpse }
+import ./mind { Hunch, Mind }
+import ./night { Night }
+import ./notebook { Clue, Note }
+import ./owner { Finding, Owner }
+import ./room { Place }
+import ./stash { Stash }
+
+pub type Evening {
+  pub readonly night: Night,
+  pub readonly stash: Stash,
+  pub readonly gaze: Gaze,
+  pub readonly owner: Owner,
+  pub readonly notes: List<Note> = [],
+  pub readonly now: Int = 0,
+}
+  claim 0 <= @now <= @night.bedtime
+
+  // Her notes are in the order that she made them.
+  claim every note in @notes { 0 < note.tick <= @now }
+  claim every i in 1..@notes.size { @notes[i - 1].tick < @notes[i].tick }
+
+  // Each thing in her notes really was hidden where she says it was.
+  claim every note in @notes {
+    if note.clue is :found(item, place, _) { item == @stash.item_at(place) }
+  }
+
+  // There's one note for each place that she has searched, and none for any other.
+  claim every place: Place {
+    @notes.count(note => note.clue.is_from(place)) == if @owner.has_searched(place) { 1 } else { 0 }
+  }
+
+pub fn Evening.new(night: Night, seed: Int) -> Evening {
+  var rng = random.new(seed)
+  stash = Stash.deal(edit rng, night.traces)
+
+  // She comes in at the far side of the room from the plate.
+  start = if stash.evidence.middle < room.width / 2 { Place.cat } else { Place.armchair }
+  owner = Owner(Mind(first_hunches(edit rng)), start.middle)
+  Evening { night, stash, gaze: Gaze(:toddler), owner }
+}
+
+// Her hunches begin about level, and owe nothing to what's hidden.
+fn first_hunches(edit rng: Rng) -> [Hunch; room.place_count] {
+  var hunches: [Hunch; room.place_count] = [0; room.place_count]
+  for i in 0..room.place_count { hunches[i] = rng.between(390, 440) }
+  hunches
+}
+
+pub fn Evening.glimpse(self) -> Glimpse { @gaze.seen_from(@owner.position) }
+
+pub fn Evening.is_caught(self) -> Bool { @owner.has_searched(@stash.evidence) }
+
+pub fn Evening.is_over(self) -> Bool { @is_caught() or @now == @night.bedtime }
+
+// Plays one tick, and returns what she turned up in it, even if that's nothing new.
+pub fn Evening.step(edit self, is_held: Bool) -> Finding? {
+  claim if old @is_over() { identical(self, old self) } else { @now == old @now + 1 }
+  claim @stash == old @stash and @night == old @night
+  claim if not old @is_over() { is_held == (@gaze.position == old @gaze.position) }
+
+  // A note is only ever added at the end, at the moment that she finds its clue.
+  claim @notes == old @notes or match result {
+    none => false
+    some(finding) => @notes == old @notes + [Note { tick: @now, clue: clue_from(finding, @stash) }]
+  }
+
+  claim if result == some(:shiftiness) {
+    old @owner.attention == :looking and @notes.size == old @notes.size + 1
+  }
+
+  claim if result is some(:search(place, _)) {
+    place == old @owner.goal() and @owner.position == place.stand
+  }
+
+  if @is_over() { return none }
+  @now += 1
+  @gaze.step(is_held, @night.tempo.gaze, @stash.evidence)
+  glimpse = @gaze.seen_from(@owner.position)
+  finding = try @owner.step(glimpse, @night.tempo)
+  is_old_news = finding is :search(place, _) and @notes.any(note => note.clue.is_from(place))
+  if not is_old_news {
+    @notes.push(Note { tick: @now, clue: clue_from(finding, @stash) })
+  }
+
+  finding
+}
+
+fn clue_from(finding: Finding, stash: Stash) -> Clue {
+  match finding {
+    :shiftiness => :shiftiness
+    :search(place, reason) => :found(stash.item_at(place), place, reason)
+  }
+}
+
+// While she isn't looking, the button changes nothing that she thinks, does or writes.
+pub proof fn button_is_unseen_behind_her_back(evening: Evening) {
+  require evening.owner.attention != :looking
+  claim after_step(evening, true).owner == after_step(evening, false).owner
+  claim after_step(evening, true).notes == after_step(evening, false).notes
+}
+
+// The game ends early just when the plate is in her notes.
+pub proof fn caught_means_plate_was_found(evening: Evening) {
+  claim evening.is_caught() == evening.notes.any(note => note.clue.is_plate())
+}
+
+fn after_step(take evening: Evening, is_held: Bool) -> Evening {
+  _ = evening.step(is_held)
+  evening
+}
