@@ -1,0 +1,26 @@
+// Puts the furniture, the cat and the toddler in their places.
+import ../rules/room { Place }
+import ./bystanders { Cat, Toddler }
+import ./scenery { Armchair, Curtains, PeekingPlate, Piano, Plant, Sofa, Spot, WallClock, Walls }
+
+// Whatever is at `searched` shakes, or looks alarmed.
+pub view LivingRoom(minutes: Int, dusk: F64, searched: Place?, evidence: Place?) {
+  <Walls/>
+  <WallClock minutes={minutes}/>
+  for place in Place.all {
+    <Spot place={place}>
+      if evidence == place { <PeekingPlate/> }
+      <g class.rummaged={searched == place}>
+        match place {
+          :curtains => <Curtains dusk={dusk}/>
+          :armchair => <Armchair/>
+          :toddler => <Toddler is_alarmed={searched == place}/>
+          :sofa => <Sofa/>
+          :plant => <Plant/>
+          :cat => <Cat is_alarmed={searched == place}/>
+          :piano => <Piano/>
+        }
+      </g>
+    </Spot>
+  }
+}
