@@ -1,9 +1,25 @@
-import ./art/living_room { LivingRoom }
+// Who Ate the Cake: a one-button game about a guilty dog's wandering eyes.
+import ./board { Board }
+import ./game
 
 view Page() {
-  <main>
-    <svg viewBox="0 70 1190 560" role="img" aria-label="The living room">
-      <LivingRoom minutes={420} dusk={0.0} searched={none} evidence={:sofa}/>
-    </svg>
-  </main>
+  <main class="dark" on.keydown={key_down(event)} on.keyup={key_up(event)}><Board/></main>
+}
+
+fn key_down(event: KeyEvent) {
+  // A key that's still down when the game stops mustn't press whichever button comes up.
+  if event.repeat and event.key is " " | "Enter" | "Escape" { event.prevent_default() }
+  if game.phase != :playing or event.repeat { return }
+  match event.key {
+    " " => game.press(:key(" "))
+    "Escape" => game.pause()
+    else => return
+  }
+
+  event.prevent_default()
+}
+
+fn key_up(event: KeyEvent) {
+  if game.phase == :playing and event.key == " " { event.prevent_default() }
+  game.release(:key(event.key))
 }

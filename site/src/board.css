@@ -1,0 +1,66 @@
+/* The board is as wide as it can be while all of it fits in the window. */
+.board {
+  position: relative;
+  width: min(100%, max(46rem, (100dvh - 13.5rem) * 2.125), 96rem);
+  margin: auto;
+  padding: 0.5rem 0.75rem;
+}
+
+header { display: flex; align-items: center; gap: 0.5rem; height: 2.75rem; margin-bottom: 0.4rem; }
+h1 { margin: 0 auto 0 0; font-size: 1.4rem; }
+
+.clock { display: flex; align-items: center; gap: 0.7rem; white-space: nowrap; }
+.clock b { font-size: 1.4rem; font-variant-numeric: tabular-nums; }
+.clock progress { width: 11rem; }
+.clock span { display: flex; align-items: center; gap: 0.3rem; color: var(--soft); }
+
+.table {
+  display: grid;
+  grid-template-columns: 1fr 1fr;
+  grid-template-areas: "top top" "stage stage" "bottom bottom";
+  touch-action: none;
+  user-select: none;
+  -webkit-user-select: none;
+  -webkit-tap-highlight-color: transparent;
+}
+
+.stage { grid-area: stage; position: relative; overflow: hidden; border-radius: 0.9rem; }
+
+.hold {
+  grid-area: stage;
+  place-self: end;
+  z-index: 1;
+  display: grid;
+  gap: 0;
+  place-content: center;
+  width: 25%;
+  height: 21%;
+  margin: 1rem;
+  border: 0;
+  border-radius: 1.2rem;
+  background: var(--paper);
+  color: var(--ink);
+  box-shadow: 0 6px 0 #c9a97a, 0 10px 18px #0006;
+  transition: translate 0.06s, box-shadow 0.06s;
+}
+.hold b { font: 700 1.45rem var(--font-heading); }
+.hold small { color: inherit; }
+.hold[aria-pressed="true"] { background: var(--stare); translate: 0 5px; box-shadow: 0 1px 0 #b98a12; }
+.hold:disabled { visibility: hidden; }
+
+.briefing {
+  position: absolute;
+  z-index: 2;
+  right: 1.75rem;
+  bottom: 4.25rem;
+  display: grid;
+  gap: 0.7rem;
+  width: 31%;
+  padding: 1rem;
+  border-radius: 1rem;
+  background: var(--paper);
+  color: var(--ink);
+  box-shadow: 0 10px 24px #0007;
+}
+.briefing p { margin: 0; font-size: 1.05rem; }
+.briefing b { color: #b3261e; }

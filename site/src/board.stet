@@ -1,0 +1,85 @@
+// The screen on which an evening is played.
+import icons { Icon }
+import widgets/dialog
+import ./art/scene { Scene }
+import ./game
+import ./rules/night { clock_time }
+
+pub view Board() {
+  <div class="board">
+    <Header/>
+    <div
+      class="table"
+      on.pointerdown={if event.button == 0 { game.press(:pointer(event.id)) }}
+      // Listening for moves keeps the pointer, so that it's heard even if it's let go outside.
+      on.pointermove={}
+      on.pointerup={game.release(:pointer(event.id))}
+      on.pointercancel={game.release(:pointer(event.id))}
+      on.contextmenu.prevent={}
+    >
+      <div class="stage"><Scene evening={game.evening}/></div>
+      <HoldButton/>
+    </div>
+    if game.phase == :briefing { <Briefing/> }
+    if game.phase == :paused { <Paused/> }
+  </div>
+}
+
+view Header() {
+  live bedtime = game.evening.night.bedtime
+
+  <header>
+    <h1>"Who ate the " {game.evening.night.cake.lower_ascii()} "?"</h1>
+    <div class="clock">
+      <b role="timer">{clock_time(game.evening.now)}</b>
+      <progress aria-label="Time until bedtime" max={@bedtime} value={game.evening.now}></progress>
+      <span><Icon name={icons.moon}/>"Bed at {clock_time(@bedtime)}"</span>
+    </div>
+    <button
+      class="ghost icon"
+      aria-label="Pause"
+      disabled={game.phase != :playing}
+      on.click={game.pause()}
+    >
+      <Icon name={icons.pause}/>
+    </button>
+  </header>
+}
+
+// The pointer is heard by everything round this button, and Space by the whole page.
+view HoldButton() {
+  <button
+    class="hold"
+    aria-label="Hold to freeze your eyes"
+    aria-pressed={game.is_held}
+    autofocus={game.phase == :playing}
+    disabled={game.phase != :playing}
+    on.keydown.enter={game.press(:key("Enter"))}
+  >
+    <b>
+      if game.is_held { "Staring" } else { "Hold to stare" }
+    </b>
+    <small>"Space, or press anywhere"</small>
+  </button>
+}
+
+view Briefing() {
+  <section class="briefing">
+    <p>
+      "The plate is hidden by " <b>{game.evening.stash.evidence.phrase}</b>
+      ". Keep her away from it until {clock_time(game.evening.night.bedtime)}."
+    </p>
+    <button class="primary" autofocus on.click={game.play()}>"Act natural"</button>
+  </section>
+}
+
+view Paused() {
+  <dialog.Dialog aria-label="Paused" on.close={game.play()}>
+    <h2>"Paused"</h2>
+    <p>"Nobody move."</p>
+    <footer class="row">
+      <button class="primary" autofocus on.click={game.play()}>"Carry on"</button>
+      <button on.click={game.set_up(game.evening.night)}>"Start again"</button>
+    </footer>
+  </dialog.Dialog>
+}

@@ -1,0 +1,81 @@
+import test_tabs { css, open_tab, wait }
+import ./playing { begin, clock, gaze_x, hold_button }
+
+with test_tabs
+
+test "nothing moves until the player is ready" {
+  tab = open_tab("/?room=1")
+  wait(5s)
+  expect clock(tab) == "7:00" and gaze_x(tab) == 425.0
+  expect tab.is_visible("Bed at 8:10")
+}
+
+test "the eyes drift, Space freezes them, and they go on when it's let go" {
+  tab = begin()
+  wait(400ms)
+  tab.key_down("space")
+  frozen_at = gaze_x(tab)
+  expect 500.0 < frozen_at <= 545.0
+  wait(3s)
+  expect gaze_x(tab) == frozen_at and tab.is_visible("Staring") and clock(tab) == "7:03"
+  tab.key_up("space")
+  wait(200ms)
+  expect gaze_x(tab) > frozen_at and tab.is_visible("Hold to stare")
+}
+
+test "Enter holds the button, which has the focus" {
+  tab = begin()
+  expect tab.is_focused(hold_button)
+  tab.key_down("enter")
+  expect tab.is_visible("Staring")
+  tab.key_up("enter")
+  expect tab.is_visible("Hold to stare")
+}
+
+test "the eyes stay frozen until both the key and the pointer let go, wherever that is" {
+  tab = begin()
+  tab.point_at(css(".stage"), 50, 50)
+  tab.pointer_down()
+  tab.key_down("space")
+  tab.key_up("space")
+  wait(1s)
+  expect gaze_x(tab) == 425.0
+  tab.point_at(css("h1"), 2, 2)
+  tab.pointer_up()
+  wait(500ms)
+  expect gaze_x(tab) > 425.0
+}
+
+test "a finger holds the button" {
+  tab = test_tabs.open_blank_tab()
+  tab.add_touch_screen()
+  tab.visit("/?room=1")
+  tab.tap("Act natural")
+  tab.finger_down(hold_button, 20, 20)
+  expect tab.is_visible("Staring")
+  tab.finger_up()
+  expect tab.is_visible("Hold to stare")
+}
+
+test "pausing stops the clock, and carrying on doesn't make up the time" {
+  tab = begin()
+  wait(2500ms)
+  tab.press("escape")
+  wait(20s)
+  expect clock(tab) == "7:02"
+  tab.click("Carry on")
+  wait(1s)
+  expect clock(tab) == "7:03"
+  tab.click("Pause")
+  tab.click("Start again")
+  expect clock(tab) == "7:00" and tab.is_visible("Act natural")
+}
+
+test "leaving the tab in mid-stare pauses the game and lets go of the button" {
+  tab = begin()
+  tab.key_down("space")
+  tab.hide()
+  tab.show()
+  tab.click("Carry on")
+  expect tab.is_visible("Hold to stare")
+}

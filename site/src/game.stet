@@ -1,0 +1,72 @@
+// The evening that's being played, the button, and the clock that drives them.
+import router
+import ./rules/evening { Evening }
+import ./rules/night { Night }
+
+const tick_ms = 10.0
+
+// A slow or hidden tab loses time, so that the evening never jumps ahead of the player.
+const longest_frame_ms = 100.0
+
+pub type Phase = briefing | playing | paused | over
+
+// Several things can press the button at once, and it's down until the last of them lets go.
+pub type Presser = key(Text) | pointer(Int)
+
+pub var phase = Phase.briefing
+pub var evening = Evening(:sponge, new_seed())
+var pressers = Set<Presser>()
+
+pub live is_held = @pressers.size > 0
+
+// An address such as /?room=7 deals the same room every time.
+fn new_seed() -> Int { router.query("room")?.to_int() else Random.below(1_000_000) }
+
+pub fn set_up(night: Night) {
+  @evening = Evening(night, new_seed())
+  @phase = :briefing
+}
+
+pub fn play() {
+  if @phase is :briefing | :paused { @phase = :playing }
+}
+
+pub fn pause() {
+  if @phase == :playing { stop(:paused) }
+}
+
+fn stop(phase: Phase) {
+  @phase = phase
+  @pressers = Set<Presser>()
+}
+
+pub fn press(presser: Presser) {
+  if @phase == :playing { @pressers.add(presser) }
+}
+
+pub fn release(presser: Presser) { @pressers.swap_remove(presser) }
+
+task run_clock {
+  run while @phase == :playing
+
+  var last_frame = await Window.next_frame(), unspent_ms = 0.0
+  while not @evening.is_over() {
+    now = await Window.next_frame()
+    unspent_ms += min(now - last_frame, longest_frame_ms)
+    last_frame = now
+    while unspent_ms >= tick_ms {
+      _ = @evening.step(@is_held)
+      unspent_ms -= tick_ms
+    }
+  }
+
+  stop(:over)
+}
+
+// A key that's let go in another window is never reported, so leaving pauses the game.
+task pause_when_away {
+  loop {
+    await Window.wait_for(["blur", "visibilitychange"])
+    pause()
+  }
+}
