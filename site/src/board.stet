@@ -4,6 +4,7 @@ import widgets/dialog
 import ./art/scene { Scene }
 import ./game
 import ./rules/night { clock_time }
+import ./rules/owner { Attention }
 
 pub view Board() {
   <div class="board">
@@ -17,7 +18,7 @@ pub view Board() {
       on.pointercancel={game.release(:pointer(event.id))}
       on.contextmenu.prevent={}
     >
-      <div class="stage"><Scene evening={game.evening}/></div>
+      <Stage/>
       <HoldButton/>
     </div>
     if game.phase == :briefing { <Briefing/> }
@@ -44,6 +45,26 @@ view Header() {
       <Icon name={icons.pause}/>
     </button>
   </header>
+}
+
+table warning(attention: Attention) -> Str {
+  :busy    => "Her back is turned"
+  :turning => "She's turning round…"
+  :looking => "She's watching you"
+}
+
+view Stage() {
+  live attention = if game.phase == :over { Attention.busy } else { game.evening.owner.attention }
+
+  <div class="stage {@attention.name}">
+    <Scene evening={game.evening}/>
+    if game.phase is :playing | :paused {
+      <p class="warning-light">
+        <Icon name={if @attention == :busy { icons.eye_closed } else { icons.eye }}/>
+        {warning(@attention)}
+      </p>
+    }
+  </div>
 }
 
 // The pointer is heard by everything round this button, and Space by the whole page.

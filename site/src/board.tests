@@ -1,5 +1,5 @@
 import test_tabs { css, open_tab, wait }
-import ./playing { begin, clock, gaze_x, hold_button }
+import ./playing { begin, clock, gaze_x, hold_button, owner_x }
 
 with test_tabs
 
@@ -78,4 +78,20 @@ test "leaving the tab in mid-stare pauses the game and lets go of the button" {
   tab.show()
   tab.click("Carry on")
   expect tab.is_visible("Hold to stare")
+}
+
+test "she warns before she looks, and stands still while she does" {
+  // In this room she comes in by the armchair, walks to it, and is searching when she turns.
+  tab = begin()
+  expect tab.is_visible("Her back is turned") and tab.count(css(".figure.walking")) == 1
+  expect owner_x(tab) == 255.0
+  wait(2500ms)
+  expect tab.is_visible("She's turning round…") and tab.count(css(".figure.turning")) == 1
+  stands_at = owner_x(tab)
+  wait(1s)
+  expect tab.is_visible("She's watching you") and tab.count(css(".figure.watching")) == 1
+  wait(1500ms)
+  expect owner_x(tab) == stands_at
+  wait(500ms)
+  expect tab.is_visible("Her back is turned")
 }

@@ -3,6 +3,7 @@ import ../rules/evening { Evening }
 import ../rules/night
 import ../rules/room { Place }
 import ./dog { Dog, Mood }
+import ./figure { Figure, Pose }
 import ./living_room { LivingRoom }
 import ./scenery { x_of }
 import ./spotlight { Spotlight, dog_x }
@@ -17,6 +18,7 @@ pub view Scene(evening: Evening) {
       searched={place_being_searched(evening)}
       evidence={evening.stash.evidence}
     />
+    <Searcher evening={evening}/>
     if not evening.is_over() { <Spotlight gaze={evening.gaze}/> }
     <g transform="translate({dog_x} 540)">
       <Dog look={@look} mood={mood_of(evening)} is_staring={evening.gaze.pace == :frozen}/>
@@ -33,6 +35,34 @@ fn place_being_searched(evening: Evening) -> Place? {
 fn mood_of(evening: Evening) -> Mood {
   if evening.is_caught() { return :ashamed }
   if evening.is_over() { return :smug }
-  if evening.owner.attention == :looking and evening.glimpse().sight == :owner { return :pleading }
+  if evening.has_eye_contact() { return :pleading }
   if evening.owner.goal() == evening.stash.evidence { :nervous } else { :shifty }
+}
+
+fn pose_of(evening: Evening) -> Pose {
+  if evening.is_caught() { return :furious }
+  if evening.is_over() { return :watching }
+  match evening.owner.attention {
+    :busy => if evening.owner.is_at_goal() { :searching } else { :walking }
+    :turning => :turning
+    :looking => if evening.has_eye_contact() { :melting } else { :watching }
+  }
+}
+
+view Searcher(evening: Evening) {
+  live x = x_of(evening.owner.position)
+  live goal = evening.owner.goal()
+  live facing = if evening.owner.is_at_goal() { @goal.middle } else { @goal.stand }
+  live pose = pose_of(evening)
+
+  <g class="owner" transform="translate({@x} 434)">
+    <Figure pose={@pose} faces_left={@facing < evening.owner.position}/>
+    if @pose == :melting {
+      for side in [-1, 1] {
+        <g transform="translate({side * 52} -238)">
+          <path class="heart" d="M0 12c-22-14-10-30 0-18c10-12 22 4 0 18" fill="#ff8fb0"/>
+        </g>
+      }
+    }
+  </g>
 }

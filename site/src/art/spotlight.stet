@@ -18,7 +18,7 @@ pub view Spotlight(gaze: Gaze) {
       <path class="aim" d="M0 {-half_height}v22M0 {half_height}v-22"/>
       <path
         class="arrow"
-        d={if gaze.is_going_right { "M58-13l13 13-13 13" } else { "M-58-13l-13 13 13 13" }}
+        d={if gaze.is_going_right { "M54 112l22 14-22 14z" } else { "M-54 112l-22 14 22 14z" }}
       />
     </g>
   </g>

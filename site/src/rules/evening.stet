@@ -51,6 +51,10 @@ fn first_hunches(edit rng: Rng) -> [Hunch; room.place_count] {
 
 pub fn Evening.glimpse(self) -> Glimpse { @gaze.seen_from(@owner.position) }
 
+pub fn Evening.has_eye_contact(self) -> Bool {
+  @owner.attention == :looking and @glimpse().sight == :owner
+}
+
 pub fn Evening.is_caught(self) -> Bool { @owner.has_searched(@stash.evidence) }
 
 pub fn Evening.is_over(self) -> Bool { @is_caught() or @now == @night.bedtime }
