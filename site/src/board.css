@@ -17,7 +17,7 @@ h1 { margin: 0 auto 0 0; font-size: 1.4rem; }
 .table {
   display: grid;
   grid-template-columns: 1fr 1fr;
-  grid-template-areas: "top top" "stage stage" "bottom bottom";
+  grid-template-areas: "top top" "stage stage";
   touch-action: none;
   user-select: none;
   -webkit-user-select: none;
@@ -79,6 +79,8 @@ h1 { margin: 0 auto 0 0; font-size: 1.4rem; }
 .hold small { color: inherit; }
 .hold[aria-pressed="true"] { background: var(--stare); translate: 0 5px; box-shadow: 0 1px 0 #b98a12; }
 .hold:disabled { visibility: hidden; }
+
+.under { display: flex; align-items: center; justify-content: space-between; gap: 1rem; height: 2.6rem; }
 
 .briefing {
   position: absolute;

@@ -5,6 +5,7 @@ import ./art/scene { Scene }
 import ./game
 import ./rules/night { clock_time }
 import ./rules/owner { Attention }
+import ./suspicions { CaseSoFar, Legend, PlaceCards }
 
 pub view Board() {
   <div class="board">
@@ -18,9 +19,12 @@ pub view Board() {
       on.pointercancel={game.release(:pointer(event.id))}
       on.contextmenu.prevent={}
     >
+      <PlaceCards evening={game.evening}/>
       <Stage/>
+      <CaseSoFar evening={game.evening}/>
       <HoldButton/>
     </div>
+    <footer class="under"><Legend/></footer>
     if game.phase == :briefing { <Briefing/> }
     if game.phase == :paused { <Paused/> }
   </div>

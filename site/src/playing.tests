@@ -22,3 +22,19 @@ fn x_in(transform: Str) -> F64 {
 }
 
 pub fn clock(tab: BrowserTab) -> Text { tab.texts(css("[role=timer]")).join("") }
+
+// In room 1 of the first night, the plate is by the plant, and her hunches from left to right are
+// 409, 434, 418, 437, 438, 437 and 424. If the dog stares at the toddler throughout, then by hand:
+//
+//   3.0 to 5.3 s   She watches, and leaves the armchair for the toddler.
+//   9.1 to 11.4 s  She watches again, and has now seen everything else ignored for 460 ticks.
+//   12.31 s        She finds the toddler's sticky hands.
+//   22.11 s        She finds the dog shifty.
+//   30.31 s        She finds the ribbon at the sofa, which he has been avoiding.
+//   40.52 s        She finds him shifty again.
+//   40.62 s        She finds the plate.
+pub fn stare_at_toddler() -> BrowserTab {
+  tab = begin()
+  tab.key_down("space")
+  tab
+}

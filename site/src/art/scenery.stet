@@ -50,9 +50,15 @@ pub view WallClock(minutes: Int) {
 // `dusk` runs from 0 at the start of the evening to 1 at bedtime.
 pub view Curtains(dusk: F64) {
   <rect x="-58" y="-270" width="116" height="160" fill="#f0a070"/>
-  <circle cx="-6" cy={-150.0 + 20.0 * dusk} r="19" fill="#ffe2a0"/>
-  <g opacity={dusk}>
-    <rect x="-58" y="-270" width="116" height="160" fill="#1d2350"/>
+  <rect x="-58" y="-270" width="116" height="160" fill="#2a2468" opacity={dusk}/>
+  <circle
+    cx="-6"
+    cy={-150.0 + 20.0 * dusk}
+    r="19"
+    fill="#ffe2a0"
+    opacity={max(1.0 - 2.0 * dusk, 0.0)}
+  />
+  <g opacity={max(2.0 * dusk - 1.0, 0.0)}>
     <path d="M12-248a15 15 0 1 0 8 26a13 13 0 0 1-8-26" fill="#fbf1dc"/>
     <path
       d="M-18-230h.1M-12-170h.1M14-150h.1"

@@ -1,0 +1,125 @@
+// What the dog can read in her face: how much she suspects each place, and each of the family.
+import icons { Icon }
+import ./art/portrait { ItemPicture, Portrait }
+import ./rules/evening { Evening }
+import ./rules/mind { Lead, most_doubt }
+import ./rules/notebook { count_against }
+import ./rules/owner { search_ticks }
+import ./rules/room { Place }
+import ./rules/stash { Item, Suspect }
+
+// The suspicion that fills a bar.
+const full_bar = 1400
+
+// One card stands above each place in the picture.
+pub view PlaceCards(evening: Evening) {
+  live goal = evening.owner.goal()
+  live sight = evening.glimpse().sight
+
+  <ol class="places" aria-label="Her suspicions">
+    for place in Place.all {
+      is_goal = place == @goal and not evening.is_over()
+      <PlaceCard
+        place={place}
+        item={evening.stash.item_at(place)}
+        lead={evening.owner.mind.lead(place)}
+        is_in_sight={@sight == :place(place)}
+        is_goal={is_goal}
+        ticks_searched={
+          if is_goal and evening.owner.is_at_goal() { evening.owner.ticks_searched } else { 0 }
+        }
+      />
+    }
+  </ol>
+}
+
+view PlaceCard(
+  place: Place,
+  item: Item,
+  lead: Lead,
+  is_in_sight: Bool,
+  is_goal: Bool,
+  ticks_searched: Int,
+) {
+  <li
+    class="place-{place.name}"
+    class.plate={item == :plate}
+    class.trace={item.suspect == :dog and not lead.is_searched}
+    class.searched={lead.is_searched}
+    class.in-sight={is_in_sight}
+    aria-current={is_goal}
+  >
+    <ItemPicture item={item}/>
+    <b>{place.label}</b>
+    <small>
+      if lead.is_searched { "Searched" } else { {what_it_hides(item)} }
+    </small>
+    <SuspicionBar place={place} lead={lead}/>
+    if is_goal {
+      <span class="lens" style.--done="{ticks_searched * 100 / search_ticks}%">
+        <Icon name={icons.search}/>
+      </span>
+    }
+  </li>
+}
+
+fn what_it_hides(item: Item) -> Str {
+  if item == :plate { return "The plate!" }
+  match item.suspect {
+    :cat => "Blames cat"
+    :toddler => "Blames toddler"
+    :dog => "Blames you"
+  }
+}
+
+view SuspicionBar(place: Place, lead: Lead) {
+  <div
+    class="bar"
+    role="meter"
+    aria-label="Suspicion of {place.phrase}"
+    aria-valuemax={full_bar}
+    aria-valuenow={lead.suspicion()}
+  >
+    <i class="hunch" style.width="{percent(lead.hunch, full_bar)}%"></i>
+    <i class="staring" style.width="{percent(lead.staring, full_bar)}%"></i>
+    <i class="avoiding" style.width="{percent(lead.avoiding(), full_bar)}%"></i>
+  </div>
+}
+
+fn percent(part: Int, whole: Int) -> F64 { F64(part * 1000 / whole) / 10.0 }
+
+pub view Legend() {
+  <p class="legend">
+    <span><i class="hunch"></i>"Her hunch"</span>
+    <span><i class="staring"></i>"You stared"</span>
+    <span><i class="avoiding"></i>"You avoided it"</span>
+  </p>
+}
+
+pub view CaseSoFar(evening: Evening) {
+  live doubt = evening.owner.mind.doubt
+
+  <div class="case">
+    <b>"How shifty you look"</b>
+    <div
+      class="bar"
+      role="meter"
+      aria-label="How shifty you look"
+      aria-valuemax={most_doubt}
+      aria-valuenow={@doubt}
+    >
+      <i class="doubt" style.width="{percent(@doubt, most_doubt)}%"></i>
+    </div>
+    <b>"Clues against"</b>
+    <ul class="tally">
+      for suspect in Suspect.all {
+        count = count_against(evening.notes, suspect)
+        <li>
+          <Portrait suspect={suspect}/>
+          <span class="sr-only">"{suspect.label}: "</span>
+          <span class="count" key={count}>"{count}"</span>
+        </li>
+      }
+    </ul>
+  </div>
+}

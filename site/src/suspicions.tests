@@ -1,0 +1,47 @@
+import test_tabs { BrowserTab, css, wait }
+import ./playing { begin, stare_at_toddler }
+
+with test_tabs
+
+fn bars(tab: BrowserTab) -> Text {
+  Place.all
+    .map(place => tab.attribute(css(".place-{place.name} .bar"), "aria-valuenow") else "")
+    .join(" ")
+}
+
+fn width(tab: BrowserTab, selector: Str) -> Text { tab.attribute(css(selector), "style") else "" }
+
+test "each card says what its place hides" {
+  tab = begin()
+  expect tab.texts(css(".places b")).join(" ") == "Curtains Armchair Toddler Sofa Plant Cat Piano"
+  expect tab.texts(css(".places small")).join(", ")
+    == "Blames toddler, Blames toddler, Blames toddler, Blames cat, The plate!, Blames cat, Blames cat"
+  expect tab.texts(css(".in-sight b")) == ["Toddler"]
+}
+
+test "the bars move only while she watches, and the lens follows her goal" {
+  tab = stare_at_toddler()
+  wait(2900ms)
+  expect bars(tab) == "409 434 418 437 438 437 424"
+  expect tab.texts(css("[aria-current=true] b")) == ["Armchair"]
+  expect width(tab, ".lens").contains("57%")
+  wait(3s)
+  expect bars(tab) == "409 434 1018 437 438 437 424"
+  expect tab.texts(css("[aria-current=true] b")) == ["Toddler"]
+  wait(6s)
+  expect bars(tab) == "419 444 1018 447 448 447 434"
+  expect width(tab, ".place-toddler .hunch").contains("29.8%")
+  expect width(tab, ".place-toddler .staring").contains("42.8%")
+  expect width(tab, ".place-plant .avoiding").contains("0.7%")
+  expect width(tab, ".doubt").contains("57.5%")
+}
+
+test "the tally counts her clues, and a searched place says so" {
+  tab = stare_at_toddler()
+  wait(12s)
+  expect tab.texts(css(".tally li")) == ["Cat: 0", "Toddler: 0", "You: 0"]
+  wait(11s)
+  expect tab.texts(css(".tally li")) == ["Cat: 0", "Toddler: 1", "You: 1"]
+  expect tab.texts(css(".searched b")) == ["Toddler"]
+  expect tab.texts(css(".place-toddler small")) == ["Searched"]
+}
