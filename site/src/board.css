@@ -6,6 +6,8 @@
   padding: 0.5rem 0.75rem;
 }
 
+.waiting :global(.figure *) { animation-play-state: paused; }
+
 header { display: flex; align-items: center; gap: 0.5rem; height: 2.75rem; margin-bottom: 0.4rem; }
 h1 { margin: 0 auto 0 0; font-size: 1.4rem; }
 
@@ -23,40 +25,6 @@ h1 { margin: 0 auto 0 0; font-size: 1.4rem; }
   -webkit-user-select: none;
   -webkit-tap-highlight-color: transparent;
 }
-
-.stage { grid-area: stage; position: relative; overflow: hidden; border-radius: 0.9rem; }
-
-/* The room's edges glow amber while she turns, and red while she watches. */
-.stage::after {
-  content: "";
-  position: absolute;
-  inset: 0;
-  border-radius: inherit;
-  box-shadow: inset 0 0 0 4px var(--glow), inset 0 0 5vw 0 var(--glow);
-  transition: box-shadow 0.15s;
-}
-.stage.busy { --glow: transparent; }
-.stage.turning { --glow: #ffb03a; }
-.stage.looking { --glow: #ff4d42; }
-
-.warning-light {
-  position: absolute;
-  z-index: 1;
-  bottom: 0;
-  left: 50%;
-  translate: -50% 0;
-  display: flex;
-  align-items: center;
-  gap: 0.4em;
-  margin: 0;
-  padding: 0.15em 0.9em;
-  border-radius: 0.8em 0.8em 0 0;
-  background: var(--glow);
-  color: #1c1016;
-  font-weight: 700;
-  white-space: nowrap;
-}
-.busy .warning-light { background: var(--night); color: var(--soft); }
 
 .hold {
   grid-area: stage;
@@ -81,6 +49,7 @@ h1 { margin: 0 auto 0 0; font-size: 1.4rem; }
 .hold:disabled { visibility: hidden; }
 
 .under { display: flex; align-items: center; justify-content: space-between; gap: 1rem; height: 2.6rem; }
+.advice { margin: 0; font: italic 1.05rem / 1.15 var(--font-heading); }
 
 .briefing {
   position: absolute;

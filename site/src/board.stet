@@ -1,14 +1,14 @@
 // The screen on which an evening is played.
 import icons { Icon }
 import widgets/dialog
-import ./art/scene { Scene }
 import ./game
 import ./rules/night { clock_time }
-import ./rules/owner { Attention }
+import ./rules/remarks
+import ./stage { Stage }
 import ./suspicions { CaseSoFar, Legend, PlaceCards }
 
 pub view Board() {
-  <div class="board">
+  <div class="board" class.waiting={game.phase is :briefing | :paused}>
     <Header/>
     <div
       class="table"
@@ -20,11 +20,16 @@ pub view Board() {
       on.contextmenu.prevent={}
     >
       <PlaceCards evening={game.evening}/>
-      <Stage/>
+      <Stage evening={game.evening}/>
       <CaseSoFar evening={game.evening}/>
       <HoldButton/>
     </div>
-    <footer class="under"><Legend/></footer>
+    <footer class="under">
+      <p class="advice" role="status">
+        if game.phase != :over { {remarks.advice(game.evening)} }
+      </p>
+      <Legend/>
+    </footer>
     if game.phase == :briefing { <Briefing/> }
     if game.phase == :paused { <Paused/> }
   </div>
@@ -49,26 +54,6 @@ view Header() {
       <Icon name={icons.pause}/>
     </button>
   </header>
-}
-
-table warning(attention: Attention) -> Str {
-  :busy    => "Her back is turned"
-  :turning => "She's turning round…"
-  :looking => "She's watching you"
-}
-
-view Stage() {
-  live attention = if game.phase == :over { Attention.busy } else { game.evening.owner.attention }
-
-  <div class="stage {@attention.name}">
-    <Scene evening={game.evening}/>
-    if game.phase is :playing | :paused {
-      <p class="warning-light">
-        <Icon name={if @attention == :busy { icons.eye_closed } else { icons.eye }}/>
-        {warning(@attention)}
-      </p>
-    }
-  </div>
 }
 
 // The pointer is heard by everything round this button, and Space by the whole page.

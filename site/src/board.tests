@@ -95,3 +95,11 @@ test "she warns before she looks, and stands still while she does" {
   wait(500ms)
   expect tab.is_visible("Her back is turned")
 }
+
+test "she speaks her mind, and the dog is told what to do about it" {
+  tab = playing.stare_at_toddler()
+  wait(12500ms)
+  expect tab.texts(css(".speech")) == ["Why are you so sticky?"]
+  expect tab.texts(css(".advice"))
+    == ["You're avoiding the plant. Drift past it while she's watching."]
+}

@@ -1,0 +1,85 @@
+// What the owner says aloud as she goes, and what the dog tells himself.
+import ./evening { Evening }
+import ./mind { most_doubt }
+import ./notebook { Clue }
+import ./room { Place }
+
+// How long she goes on about a new clue.
+const outcry_ticks = 250
+
+// The clue that she has only just written down.
+pub fn fresh_clue(evening: Evening) -> Clue? {
+  note = try evening.notes.last()
+  if evening.now - note.tick < outcry_ticks { some(note.clue) } else { none }
+}
+
+pub fn remark(evening: Evening) -> Text {
+  if evening.now == 0 { return "Where is the {evening.night.cake.lower_ascii()}?" }
+  if evening.is_over() and not evening.is_caught() { return "Right. Bedtime, all of you." }
+  if fresh_clue(evening) is some(clue) { return outcry(clue) }
+  match evening.owner.attention {
+    :busy => about_goal(evening)
+    :turning => "Biscuit…?"
+    :looking => about_gaze(evening)
+  }
+}
+
+fn outcry(clue: Clue) -> Text {
+  match clue {
+    :shiftiness => "You can't even look at me!"
+    :found(item, _, _) => item.outcry
+  }
+}
+
+fn about_goal(evening: Evening) -> Text {
+  goal = evening.owner.goal()
+  lead = evening.owner.mind.lead(goal)
+  if lead.is_searched { return "I'll try {goal.phrase} again." }
+  match lead.reason() {
+    :hunch => "Maybe {goal.phrase}…"
+    :staring => "You were staring at {goal.phrase}."
+    :avoiding => "Why won't you look at {goal.phrase}?"
+  }
+}
+
+fn about_gaze(evening: Evening) -> Text {
+  glimpse = evening.glimpse()
+  if glimpse.pace == :drifting { return "Hmm…" }
+  match glimpse.sight {
+    :owner => "Oh, don't give me those eyes."
+    :place(place) => "What is it about {place.phrase}?"
+  }
+}
+
+// The most pressing thing for the player to do.
+pub fn advice(evening: Evening) -> Text {
+  owner = evening.owner
+  plate = evening.stash.evidence
+  if evening.glimpse().sight == :place(plate)
+      and evening.gaze.pace == :frozen
+      and owner.attention == :looking {
+    return "Not there! Let go!"
+  }
+
+  if owner.goal() == plate {
+    return "She's after the plate! Let her see you stare at something else."
+  }
+
+  if would_incriminate(evening, owner.goal()) {
+    return "There's a clue against you at {owner.goal().phrase}. Lure her away."
+  }
+
+  if owner.mind.lead(plate).avoiding() > 0 {
+    return "You're avoiding {plate.phrase}. Drift past it while she's watching."
+  }
+
+  if owner.mind.doubt > most_doubt / 2 {
+    return "You look shifty. Hold your gaze on her while she's watching."
+  }
+
+  "Freeze on something that blames the cat or the toddler, and let her see you stare."
+}
+
+fn would_incriminate(evening: Evening, place: Place) -> Bool {
+  evening.stash.item_at(place).suspect == :dog and not evening.owner.has_searched(place)
+}

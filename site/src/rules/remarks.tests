@@ -1,0 +1,39 @@
+import ./night { Night }
+
+// The dog stares at the toddler from the start. The evening is worked out in playing.tests.
+fn staring_until(tick: Int, night: Night = :sponge) -> Evening {
+  var evening = Evening(night, 1)
+  for _ in 0..tick { _ = evening.step(true) }
+  evening
+}
+
+expect remark(staring_until(0)) == "Where is the sponge cake?"
+expect remark(staring_until(100)) == "Maybe the armchair…"
+expect remark(staring_until(250)) == "Biscuit…?"
+expect remark(staring_until(400)) == "What is it about the toddler?"
+expect remark(staring_until(600)) == "You were staring at the toddler."
+expect remark(staring_until(1231)) == "Why are you so sticky?"
+expect remark(staring_until(1800)) == "I'll try the toddler again."
+expect remark(staring_until(2211)) == "You can't even look at me!"
+expect remark(staring_until(2500)) == "Why won't you look at the sofa?"
+expect remark(staring_until(5000)) == "The PLATE! Biscuit!"
+
+expect advice(staring_until(100)).starts_with("Freeze on")
+expect advice(staring_until(1100)).starts_with("You look shifty")
+expect advice(staring_until(1200)).starts_with("You're avoiding the plant")
+expect advice(staring_until(3100)).starts_with("She's after the plate")
+
+test "the dog is warned when she's after one of his traces" {
+  var evening = Evening(:carrot, 1)
+  while not evening.is_over() and evening.owner.goal() != :curtains {
+    _ = evening.step(evening.glimpse().sight == :place(:curtains))
+  }
+
+  expect advice(evening) == "There's a clue against you at the curtains. Lure her away."
+}
+
+test "the dog is warned when she sees him stare at the plate" {
+  var evening = Evening(:sponge, 1)
+  for _ in 0..310 { _ = evening.step(evening.glimpse().sight == :place(:plant)) }
+  expect advice(evening) == "Not there! Let go!"
+}
