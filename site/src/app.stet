@@ -1,9 +1,12 @@
 // Who Ate the Cake: a one-button game about a guilty dog's wandering eyes.
 import ./board { Board }
 import ./game
+import ./report { Report }
 
 view Page() {
-  <main class="dark" on.keydown={key_down(event)} on.keyup={key_up(event)}><Board/></main>
+  <main class="dark" on.keydown={key_down(event)} on.keyup={key_up(event)}>
+    if game.phase == :report { <Report evening={game.evening}/> } else { <Board/> }
+  </main>
 }
 
 fn key_down(event: KeyEvent) {

@@ -8,7 +8,8 @@ const tick_ms = 10.0
 // A slow or hidden tab loses time, so that the evening never jumps ahead of the player.
 const longest_frame_ms = 100.0
 
-pub type Phase = briefing | playing | paused | over
+// When it's `over`, the room stays in view for a moment before her report.
+pub type Phase = briefing | playing | paused | over | report
 
 // Several things can press the button at once, and it's down until the last of them lets go.
 pub type Presser = key(Text) | pointer(Int)
@@ -61,6 +62,13 @@ task run_clock {
   }
 
   stop(:over)
+}
+
+task move_on_to_report {
+  run while @phase == :over
+
+  await sleep(2200ms)
+  @phase = :report
 }
 
 // A key that's let go in another window is never reported, so leaving pauses the game.

@@ -1,5 +1,8 @@
 // Steps that the page tests share.
-import test_tabs { BrowserTab, css, open_tab }
+import test_tabs { BrowserTab, css, open_tab, wait }
+import ./rules/evening { Evening }
+import ./rules/night { Night }
+import ./rules/players
 
 pub const hold_button = "Hold to freeze your eyes"
 
@@ -37,4 +40,24 @@ pub fn stare_at_toddler() -> BrowserTab {
   tab = begin()
   tab.key_down("space")
   tab
+}
+
+// Presses Space just when the cunning player would, and returns the evening that should result.
+pub fn play_cunningly(tab: BrowserTab, night: Night = :sponge, room: Int = 1) -> Evening {
+  var evening = Evening(night, room), was_held = false
+
+  // The first frame only starts the clock.
+  wait(50ms)
+  while not evening.is_over() {
+    is_held = players.wants_to_hold(:cunning, evening)
+    if is_held and not was_held { tab.key_down("space") }
+    if was_held and not is_held { tab.key_up("space") }
+    was_held = is_held
+    for _ in 0..20 { _ = evening.step(is_held) }
+    wait(200ms)
+  }
+
+  if was_held { tab.key_up("space") }
+  wait(3s)
+  evening
 }

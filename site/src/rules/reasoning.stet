@@ -1,0 +1,63 @@
+// Her explanation at the end. It's made from her notes alone, so it can't mention what she missed.
+import ./notebook { Accusation, Clue, Note, accuse, count_against }
+import ./stash { Suspect }
+
+// What she saw in the dog that led her to a clue.
+pub fn lead_up(clue: Clue) -> Text {
+  match clue {
+    :shiftiness => "I kept looking round at Biscuit."
+    :found(_, place, :hunch) => "I had a hunch about {place.phrase}."
+    :found(_, place, :staring) => "Biscuit was staring at {place.phrase}."
+    :found(_, place, :avoiding) => "Biscuit wouldn't look at {place.phrase}."
+  }
+}
+
+pub fn discovery(clue: Clue) -> Text {
+  match clue {
+    :shiftiness => "He would hardly meet my eye."
+    :found(item, _, _) => "I found {item.phrase}."
+  }
+}
+
+// How she gets from the clues to her accusation.
+pub fn summing_up(notes: [Note]) -> Text {
+  if notes.any(note => note.clue.is_plate()) {
+    return "The plate settles it. Nobody else licks a plate like that."
+  }
+
+  if notes.is_empty() { return "A whole evening of searching, and not one clue." }
+  dog = count_against(notes, :dog)
+  cat = count_against(notes, :cat)
+  toddler = count_against(notes, :toddler)
+  tally = "That's {cat.with_noun("clue", "clues")} against the cat, {toddler} against the toddler and {dog} against Biscuit."
+  if dog == max(cat, toddler) { "{tally} It's a tie, but he has done this before." } else { tally }
+}
+
+pub table accusation_text(accusation: Accusation) -> Str {
+  :dog             => "It was you, Biscuit."
+  :cat             => "It was the cat."
+  :toddler         => "It was the toddler."
+  :cat_and_toddler => "They were in it together."
+  :nobody          => "Did I eat it myself?"
+}
+
+pub fn accused(accusation: Accusation) -> List<Suspect> {
+  match accusation {
+    :dog => [:dog]
+    :cat => [:cat]
+    :toddler => [:toddler]
+    :cat_and_toddler => [:cat, :toddler]
+    :nobody => []
+  }
+}
+
+pub fn aftermath(notes: [Note]) -> Str {
+  match accuse(notes) {
+    :dog if notes.any(note => note.clue.is_plate()) => "You sleep in the kitchen. It was worth it."
+    :dog => "She never found the plate, but she didn't need to. No treats for a week."
+    :cat => "You get a treat for being so good. The cat will remember this."
+    :toddler => "The toddler gets a bath. You get to lick the high chair."
+    :cat_and_toddler => "Two innocents are in disgrace, and you sleep on the big bed."
+    :nobody => "She lies awake, wondering. You sleep very well."
+  }
+}
