@@ -5,7 +5,11 @@ import ./report { Report }
 
 view Page() {
   <main class="dark" on.keydown={key_down(event)} on.keyup={key_up(event)}>
-    if game.phase == :report { <Report evening={game.evening}/> } else { <Board/> }
+    if game.phase == :report {
+      <Report evening={game.evening} diary={game.diary}/>
+    } else {
+      <Board/>
+    }
   </main>
 }
 

@@ -1,5 +1,6 @@
 // The evening that's being played, the button, and the clock that drives them.
 import router
+import ./rules/diary { Diary }
 import ./rules/evening { Evening }
 import ./rules/night { Night }
 
@@ -16,6 +17,7 @@ pub type Presser = key(Text) | pointer(Int)
 
 pub var phase = Phase.briefing
 pub var evening = Evening(:sponge, new_seed())
+pub var diary = Diary(@evening)
 var pressers = Set<Presser>()
 
 pub live is_held = @pressers.size > 0
@@ -25,6 +27,7 @@ fn new_seed() -> Int { router.query("room")?.to_int() else Random.below(1_000_00
 
 pub fn set_up(night: Night) {
   @evening = Evening(night, new_seed())
+  @diary = Diary(@evening)
   @phase = :briefing
 }
 
@@ -55,8 +58,9 @@ task run_clock {
     now = await Window.next_frame()
     unspent_ms += min(now - last_frame, longest_frame_ms)
     last_frame = now
-    while unspent_ms >= tick_ms {
+    while unspent_ms >= tick_ms and not @evening.is_over() {
       _ = @evening.step(@is_held)
+      @diary.record(@evening)
       unspent_ms -= tick_ms
     }
   }

@@ -50,7 +50,7 @@ time { color: #a8413c; font-weight: 700; }
 }
 .reveal { display: grid; justify-items: center; gap: 0.6rem; }
 .reveal > p { color: var(--soft); font-size: 1rem; }
-h2 { margin: 0; font-size: 1.9rem; line-height: 1.1; }
+h2 { margin: 0; font: 700 2rem / 1.1 var(--font-heading); }
 
 .lineup { --portrait: 7rem; display: flex; justify-content: center; gap: 0.3rem; }
 .lineup > svg { width: var(--portrait); height: var(--portrait); }

@@ -1,8 +1,10 @@
 // The screen after an evening, with her reasoning and her accusation.
 import icons { Icon }
 import ./art/dog { DogFace }
-import ./art/portrait { ItemPicture, Portrait }
+import ./art/portrait { CluePicture, Portrait }
+import ./chart { Chart }
 import ./game
+import ./rules/diary { Diary }
 import ./rules/evening { Evening }
 import ./rules/night { clock_time }
 import ./rules/notebook { Note, accuse, stars_for }
@@ -14,11 +16,12 @@ const goals: List<Text> = [
   "Frame someone, with no clue against you",
 ]
 
-pub view Report(evening: Evening) {
+pub view Report(evening: Evening, diary: Diary) {
   // The lines appear one by one, and the accusation waits for the last of them.
   <div class="report" style.--lines="{evening.notes.size}">
     <Notebook evening={evening}/>
     <Verdict evening={evening}/>
+    <Chart evening={evening} diary={diary}/>
   </div>
 }
 
@@ -40,10 +43,7 @@ view NoteLine(note: Note, number: Int) {
     <time>{clock_time(note.tick)}</time>
     <p>"{reasoning.lead_up(note.clue)} " <b>{reasoning.discovery(note.clue)}</b></p>
     <span role="img" aria-label="Points to the {note.clue.suspect().name}">
-      match note.clue {
-        :shiftiness => <Portrait suspect={:dog}/>
-        :found(item, _, _) => <ItemPicture item={item}/>
-      }
+      <CluePicture clue={note.clue}/>
     </span>
   </li>
 }

@@ -1,4 +1,5 @@
 // Small pictures that stand in a line of text.
+import ../rules/notebook { Clue }
 import ../rules/stash { Item, Suspect }
 import ./bystanders { CatFace, ToddlerFace }
 import ./dog { DogFace }
@@ -32,5 +33,12 @@ pub view ItemPicture(item: Item) {
     </svg>
   } else {
     <Portrait suspect={item.suspect}/>
+  }
+}
+
+pub view CluePicture(clue: Clue) {
+  match clue {
+    :shiftiness => <Portrait suspect={:dog}/>
+    :found(item, _, _) => <ItemPicture item={item}/>
   }
 }

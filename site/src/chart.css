@@ -1,0 +1,20 @@
+figure { grid-column: 1 / -1; margin: 0; padding: 0.8rem 1.2rem; border-radius: 1rem; background: var(--panel); }
+
+figcaption { display: flex; flex-wrap: wrap; align-items: baseline; gap: 0.2rem 1.2rem; margin: 0 0 0.3rem; color: var(--soft); }
+figcaption b { margin-right: auto; color: var(--paper); font: 700 1.15rem var(--font-heading); }
+figcaption i { display: inline-block; width: 1.3rem; height: 0.25rem; margin-right: 0.4rem; border-radius: 1rem; background: currentColor; vertical-align: middle; }
+
+.scroller { overflow-x: auto; }
+.scroller > svg { display: block; width: 100%; min-width: 44rem; }
+
+text { fill: var(--soft); font-size: 13px; }
+.lane rect { fill: #2a2135; }
+.plate rect { fill: #6e2230; }
+.plate text { fill: #ffa79f; font-weight: 700; }
+
+polyline { fill: none; stroke: currentColor; stroke-linecap: round; stroke-linejoin: round; }
+.route { color: #9fd8ff; stroke-width: 2.5; }
+.glance { color: var(--stare); stroke-width: 4; }
+
+.pin { --portrait: 24px; }
+.pin circle { fill: var(--night); stroke: #9fd8ff; stroke-width: 2; }

@@ -1,0 +1,21 @@
+import test_tabs { css, wait }
+import ./playing { stare_at_toddler }
+
+// The evening is worked out in playing.tests. A tick is at 80 + 900 * tick / 7000 across, and a
+// position is 182 * position / 11,900 down.
+test "the chart shows her route, the looks that she saw and the clues" with test_tabs {
+  tab = stare_at_toddler()
+  wait(44s)
+  route = tab.attribute(css("polyline.route"), "points") else ""
+  expect route.starts_with("80.0,39.0 82.6,46.3 85.1,48.9 ") and route.ends_with(" 602.3,126.9")
+
+  // She looked round seven times, and each time he was staring at the toddler.
+  expect tab.count(css("polyline.glance")) == 7
+  first_glance = tab.attribute(css("polyline.route + .glance"), "points") else ""
+  expect first_glance.starts_with("118.6,65.0 ") and first_glance.ends_with(" 146.9,65.0")
+
+  expect tab.count(css(".pin")) == 5
+  expect tab.attribute(css(".glance + .pin"), "transform") == "translate(238.3 74.9)"
+  expect tab.texts(css(".lane.plate text")) == ["Plant"]
+  expect tab.texts(css(".time")).join(" ") == "7:00 7:10 7:20 7:30 7:40 7:50 8:00 8:10"
+}

@@ -1,0 +1,37 @@
+// What happened in an evening, kept for the chart at the end. The owner never reads it.
+import ./evening { Evening }
+import ./room { Position }
+
+// The owner's path is sampled this often.
+const ticks_per_sample = 20
+
+pub data Sample { tick: Int, position: Position }
+
+pub type Diary {
+  pub readonly route: List<Sample> = [],
+  // For each time that she looked round, where the dog's eyes were while she did.
+  pub readonly glances: List<List<Sample>> = [],
+  was_looking: Bool = false,
+}
+
+pub fn Diary.new(evening: Evening) -> Diary {
+  Diary { route: [Sample { tick: evening.now, position: evening.owner.position }] }
+}
+
+// Call this once after each tick.
+pub fn Diary.record(edit self, evening: Evening) {
+  if evening.now % ticks_per_sample != 0 and not evening.is_over() { return }
+  @route.push(Sample { tick: evening.now, position: evening.owner.position })
+
+  is_looking = evening.owner.attention == :looking
+  if is_looking and not @was_looking { @glances.push([]) }
+  if is_looking {
+    @glances[@glances.size - 1].push(Sample { tick: evening.now, position: evening.gaze.position })
+  }
+
+  @was_looking = is_looking
+}
+
+pub fn Diary.owner_at(self, tick: Int) -> Position? {
+  @route.last_where(sample => sample.tick <= tick)?.position
+}
