@@ -2,13 +2,14 @@
 import ./board { Board }
 import ./game
 import ./report { Report }
+import ./title { Title }
 
 view Page() {
   <main class="dark" on.keydown={key_down(event)} on.keyup={key_up(event)}>
-    if game.phase == :report {
-      <Report evening={game.evening} diary={game.diary}/>
-    } else {
-      <Board/>
+    match game.phase {
+      :title => <Title/>
+      :report => <Report evening={game.evening} diary={game.diary}/>
+      else => <Board/>
     }
   </main>
 }

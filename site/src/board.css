@@ -66,4 +66,6 @@ h1 { margin: 0 auto 0 0; font-size: 1.4rem; }
   box-shadow: 0 10px 24px #0007;
 }
 .briefing p { margin: 0; font-size: 1.05rem; }
+.briefing div { display: grid; grid-template-columns: 1fr auto; gap: 0.5rem; }
+.briefing .ghost { color: var(--ink); background: #ecdcbd; }
 .briefing b { color: #b3261e; }

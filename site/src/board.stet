@@ -79,7 +79,10 @@ view Briefing() {
       "The plate is hidden by " <b>{game.evening.stash.evidence.phrase}</b>
       ". Keep her away from it until {clock_time(game.evening.night.bedtime)}."
     </p>
-    <button class="primary" autofocus on.click={game.play()}>"Act natural"</button>
+    <div>
+      <button class="primary" autofocus on.click={game.play()}>"Act natural"</button>
+      <button class="ghost" on.click={game.show_title()}>"All cakes"</button>
+    </div>
   </section>
 }
 
@@ -90,6 +93,7 @@ view Paused() {
     <footer class="row">
       <button class="primary" autofocus on.click={game.play()}>"Carry on"</button>
       <button on.click={game.set_up(game.evening.night)}>"Start again"</button>
+      <button on.click={game.show_title()}>"All cakes"</button>
     </footer>
   </dialog.Dialog>
 }

@@ -1,13 +1,15 @@
 import test_tabs { css, open_tab, wait }
-import ./playing { begin, clock, gaze_x, hold_button, owner_x }
+import ./playing { begin, clock, first_cake, gaze_x, hold_button, owner_x }
 
 with test_tabs
 
 test "nothing moves until the player is ready" {
   tab = open_tab("/?room=1")
+  tab.click(first_cake)
   wait(5s)
   expect clock(tab) == "7:00" and gaze_x(tab) == 425.0
-  expect tab.is_visible("Bed at 8:10")
+  expect tab.texts(css(".briefing p"))
+    == ["The plate is hidden by the plant. Keep her away from it until 8:10."]
 }
 
 test "the eyes drift, Space freezes them, and they go on when it's let go" {
@@ -50,6 +52,7 @@ test "a finger holds the button" {
   tab = test_tabs.open_blank_tab()
   tab.add_touch_screen()
   tab.visit("/?room=1")
+  tab.tap(first_cake)
   tab.tap("Act natural")
   tab.finger_down(hold_button, 20, 20)
   expect tab.is_visible("Staring")

@@ -1,8 +1,10 @@
 // The evening that's being played, the button, and the clock that drives them.
 import router
+import ./records
 import ./rules/diary { Diary }
 import ./rules/evening { Evening }
 import ./rules/night { Night }
+import ./rules/notebook { stars_for }
 
 const tick_ms = 10.0
 
@@ -10,12 +12,12 @@ const tick_ms = 10.0
 const longest_frame_ms = 100.0
 
 // When it's `over`, the room stays in view for a moment before her report.
-pub type Phase = briefing | playing | paused | over | report
+pub type Phase = title | briefing | playing | paused | over | report
 
 // Several things can press the button at once, and it's down until the last of them lets go.
 pub type Presser = key(Text) | pointer(Int)
 
-pub var phase = Phase.briefing
+pub var phase = Phase.title
 pub var evening = Evening(:sponge, new_seed())
 pub var diary = Diary(@evening)
 var pressers = Set<Presser>()
@@ -30,6 +32,8 @@ pub fn set_up(night: Night) {
   @diary = Diary(@evening)
   @phase = :briefing
 }
+
+pub fn show_title() { stop(:title) }
 
 pub fn play() {
   if @phase is :briefing | :paused { @phase = :playing }
@@ -66,6 +70,7 @@ task run_clock {
   }
 
   stop(:over)
+  records.record(@evening.night, stars_for(@evening.notes))
 }
 
 task move_on_to_report {

@@ -4,12 +4,14 @@ import ./rules/evening { Evening }
 import ./rules/night { Night }
 import ./rules/players
 
+pub const first_cake = "Sponge cake, 0 of 3 stars"
 pub const hold_button = "Hold to freeze your eyes"
 
 // Opens a known room, and begins the evening.
 pub fn begin(room: Int = 1) -> BrowserTab {
   tab = open_tab("/?room={room}")
-  tab.set_frame_rate(20)
+  tab.set_frame_rate(10)
+  tab.click(first_cake)
   tab.click("Act natural")
   tab
 }
@@ -44,20 +46,18 @@ pub fn stare_at_toddler() -> BrowserTab {
 
 // Presses Space just when the cunning player would, and returns the evening that should result.
 pub fn play_cunningly(tab: BrowserTab, night: Night = :sponge, room: Int = 1) -> Evening {
-  var evening = Evening(night, room), was_held = false
-
-  // The first frame only starts the clock.
-  wait(50ms)
+  var evening = Evening(night, room), is_held = false
   while not evening.is_over() {
-    is_held = players.wants_to_hold(:cunning, evening)
-    if is_held and not was_held { tab.key_down("space") }
-    if was_held and not is_held { tab.key_up("space") }
-    was_held = is_held
-    for _ in 0..20 { _ = evening.step(is_held) }
-    wait(200ms)
+    started = evening.now
+    while not evening.is_over() and players.wants_to_hold(:cunning, evening) == is_held {
+      for _ in 0..players.reaction_ticks { _ = evening.step(is_held) }
+    }
+
+    wait(10ms * (evening.now - started))
+    if is_held { tab.key_up("space") } else if not evening.is_over() { tab.key_down("space") }
+    is_held = not is_held
   }
 
-  if was_held { tab.key_up("space") }
   wait(3s)
   evening
 }

@@ -92,5 +92,6 @@ view NextSteps(evening: Evening, got_off: Bool) {
     <button class.primary={@next is none} on.click={game.set_up(evening.night)}>
       "Play again"
     </button>
+    <button on.click={game.show_title()}>"All cakes"</button>
   </div>
 }

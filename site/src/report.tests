@@ -33,6 +33,7 @@ test "a key that's held to the end neither skips the report nor sticks in the ne
 }
 
 test "a cunning dog lasts until bedtime, frames someone, and moves on to the next cake" {
+  set_time_limit(120s)
   tab = begin(room: 4)
   evening = play_cunningly(tab, room: 4)
   expect tab.has_text(css("h1"), "Bedtime")

@@ -7,7 +7,7 @@ import ./room { Place, Sight }
 pub type Style = idle | stubborn | adoring | mashing | cunning
 
 // A cunning player chooses what to look at, but is only able to react five times a second.
-const reaction_ticks = 20
+pub const reaction_ticks = 20
 
 pub fn wants_to_hold(style: Style, evening: Evening) -> Bool {
   sight = evening.glimpse().sight
