@@ -4,6 +4,7 @@ import widgets/dialog
 import ./game
 import ./rules/night { clock_time }
 import ./rules/remarks
+import ./sound { SoundButton }
 import ./stage { Stage }
 import ./suspicions { CaseSoFar, Legend, PlaceCards }
 
@@ -45,6 +46,7 @@ view Header() {
       <progress aria-label="Time until bedtime" max={@bedtime} value={game.evening.now}></progress>
       <span><Icon name={icons.moon}/>"Bed at {clock_time(@bedtime)}"</span>
     </div>
+    <SoundButton/>
     <button
       class="ghost icon"
       aria-label="Pause"

@@ -106,3 +106,18 @@ test "she speaks her mind, and the dog is told what to do about it" {
   expect tab.texts(css(".advice"))
     == ["You're avoiding the plant. Drift past it while she's watching."]
 }
+
+test "the game plays with sound, which can be turned off for good without taking Space from the dog" {
+  tab = open_tab("/?room=1")
+  tab.click(first_cake)
+  tab.click("Act natural")
+  wait(2500ms)
+  expect tab.is_visible("She's turning round…")
+  tab.click("Turn sound off")
+  tab.key_down("space")
+  expect tab.is_visible("Staring")
+  tab.key_up("space")
+  tab.reload()
+  tab.click(first_cake)
+  expect tab.is_visible("Turn sound on")
+}

@@ -1,10 +1,12 @@
 // The evening that's being played, the button, and the clock that drives them.
 import router
 import ./records
+import ./rules/cues { cue_for }
 import ./rules/diary { Diary }
 import ./rules/evening { Evening }
 import ./rules/night { Night }
 import ./rules/notebook { stars_for }
+import ./sound
 
 const tick_ms = 10.0
 
@@ -36,6 +38,7 @@ pub fn set_up(night: Night) {
 pub fn show_title() { stop(:title) }
 
 pub fn play() {
+  sound.switch_on()
   if @phase is :briefing | :paused { @phase = :playing }
 }
 
@@ -54,6 +57,13 @@ pub fn press(presser: Presser) {
 
 pub fn release(presser: Presser) { @pressers.swap_remove(presser) }
 
+fn tick() {
+  attention_before = @evening.owner.attention
+  _ = @evening.step(@is_held)
+  @diary.record(@evening)
+  if cue_for(@evening, attention_before) is some(cue) { sound.play(cue) }
+}
+
 task run_clock {
   run while @phase == :playing
 
@@ -63,8 +73,7 @@ task run_clock {
     unspent_ms += min(now - last_frame, longest_frame_ms)
     last_frame = now
     while unspent_ms >= tick_ms and not @evening.is_over() {
-      _ = @evening.step(@is_held)
-      @diary.record(@evening)
+      tick()
       unspent_ms -= tick_ms
     }
   }

@@ -11,6 +11,9 @@ pub const hold_button = "Hold to freeze your eyes"
 pub fn begin(room: Int = 1) -> BrowserTab {
   tab = open_tab("/?room={room}")
   tab.set_frame_rate(10)
+
+  // Sound would move the test to Chromium, which is much slower.
+  tab.store(:local, "who-ate-the-cake-muted", "true")
   tab.click(first_cake)
   tab.click("Act natural")
   tab
