@@ -20,6 +20,10 @@
 body { background: var(--night); }
 main { background: var(--night); display: flex; min-height: 100dvh; color: var(--paper); }
 
+dialog { background: var(--panel); color: var(--paper); }
+h1, h2 { font-family: var(--font-heading); }
+button:not([class]), button[class=""] { background: #4f4061; }
+
 @media (prefers-reduced-motion: reduce) {
   *, ::before, ::after { animation: none !important; transition: none !important; }
 }

@@ -1,6 +1,7 @@
 /* The board is as wide as it can be while all of it fits in the window. */
 .board {
   position: relative;
+  container: board / inline-size;
   width: min(100%, max(46rem, (100dvh - 13.5rem) * 2.125), 96rem);
   margin: auto;
   padding: 0.5rem 0.75rem;
@@ -69,3 +70,33 @@ h1 { margin: 0 auto 0 0; font-size: 1.4rem; }
 .briefing div { display: grid; grid-template-columns: 1fr auto; gap: 0.5rem; }
 .briefing .ghost { color: var(--ink); background: #ecdcbd; }
 .briefing b { color: #b3261e; }
+
+/* In a narrow window nothing covers the room, and the button fills the space under the thumb. */
+@media (max-width: 46rem) and (orientation: portrait) {
+  .board { display: flex; flex-direction: column; height: 100dvh; min-height: 34rem; max-height: 60rem; padding: 0.4rem; }
+  header { flex-wrap: wrap; height: auto; gap: 0 0.2rem; padding-inline: 0.2rem; }
+  h1 { font-size: 1.15rem; }
+  .clock { order: 1; width: 100%; }
+  .clock progress { flex: 1; }
+
+  .table { flex: 1; grid-template: "top" auto "stage" auto "case" auto "hold" 1fr / minmax(0, 1fr); }
+  .hold { grid-area: hold; width: 100%; height: auto; place-self: stretch; margin: 0 0 0.5rem; }
+  .under { flex-direction: column; justify-content: center; gap: 0.3rem; height: 4.2rem; text-align: center; }
+  .briefing { inset: auto 0.4rem 5rem; width: auto; }
+}
+
+/* On a phone that's held sideways, the room takes all the height that it can. */
+@media (max-height: 32rem) and (orientation: landscape) {
+  .board { width: min(100%, (100dvh - 7.4rem) * 2.125); padding: 0.2rem; }
+  header { height: 2rem; margin: 0; }
+  h1, .clock b { font-size: 1rem; }
+  .clock progress { width: 4rem; }
+  .hold { margin: 0.5rem; }
+  .hold b { font-size: 1rem; }
+  .hold small { display: none; }
+  .under { height: 1.4rem; justify-content: center; }
+  .under :global(.legend) { display: none; }
+  .advice { font-size: 0.85rem; }
+  .briefing { right: 0.6rem; bottom: 2rem; width: 45%; gap: 0.3rem; padding: 0.5rem; }
+  .briefing p { font-size: 0.85rem; }
+}

@@ -71,7 +71,7 @@ view HoldButton() {
     <b>
       if game.is_held { "Staring" } else { "Hold to stare" }
     </b>
-    <small>"Space, or press anywhere"</small>
+    <small>if game.is_held { "Let go to drift on" } else { "Here, or with Space" }</small>
   </button>
 }
 

@@ -66,3 +66,12 @@
 .speech.outcry { padding-block: 0.1em; background: #ffe9a8; animation: blurt 0.3s; }
 
 @keyframes blurt { from { scale: 1.35; } }
+
+@container (max-width: 40rem) {
+  .speech { bottom: auto; top: 0.2rem; padding-block: 0.1em; }
+  .warning-light { padding-inline: 0.5em; font-size: 0.68rem; }
+}
+
+@media (max-width: 46rem) and (orientation: portrait) {
+  .warning-light { left: 0; translate: none; border-top-left-radius: 0; }
+}

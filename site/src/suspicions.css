@@ -77,3 +77,35 @@ ol, ul { margin: 0; padding: 0; list-style: none; }
 .count { font-size: 1.3rem; font-weight: 700; animation: pop 0.5s; }
 
 @keyframes pop { from { scale: 1.8; } }
+
+@container board (max-width: 66rem) {
+  .places li { --portrait: 1.6rem; column-gap: 0.2rem; padding-inline: 0.25rem; }
+  .places small { font-size: 0.7rem; }
+}
+
+/* A narrow card has no room for words about its clue, so its picture has to say it. */
+@container board (max-width: 54rem) {
+  .places li { --portrait: 1.7rem; grid-template: "picture" "name" "bar" / minmax(0, 1fr); justify-items: center; margin: 0 1px; padding: 0.2rem 0.15rem 0.5rem; }
+  .places b { font-size: clamp(0.66rem, 1.7cqw, 0.9rem); font-weight: 600; }
+  .places small { position: absolute; width: 1px; height: 1px; overflow: hidden; clip-path: inset(50%); }
+  .places .bar { justify-self: stretch; margin-top: 0.15rem; }
+  .places .trace { background: #5a2a3c; }
+  .places .plate { background: #96293a; }
+  .lens { width: 1.6rem; height: 1.6rem; top: calc(100% - 0.4rem); font-size: 0.7rem; }
+  .case { --portrait: 1.5rem; margin: 0.6rem; }
+}
+
+@media (max-width: 46rem) and (orientation: portrait) {
+  .places { margin-bottom: 1.2rem; }
+  .case { --portrait: 2rem; grid-area: case; width: 100%; margin: 0.5rem 0; background: var(--panel); }
+  .tally { justify-content: space-around; }
+}
+
+@media (max-height: 32rem) and (orientation: landscape) {
+  .places { margin-bottom: 0.2rem; }
+  .places li { --portrait: 1.4rem; padding: 0 0.15rem 0.3rem; }
+  .case { --portrait: 1.2rem; gap: 0; margin: 0.4rem; padding: 0.2rem 0.5rem; }
+  .case b { font-size: 0.62rem; }
+  .case b:last-of-type { display: none; }
+  .count { font-size: 0.9rem; }
+}

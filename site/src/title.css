@@ -44,7 +44,8 @@ h2 { margin: 1.3rem 0 0.6rem; font: 700 1.25rem var(--font-heading); }
 
 @media (max-width: 46rem) {
   .title { grid-template-columns: minmax(0, 1fr); gap: 1.1rem; padding: 1rem; }
-  .poster { width: min(100%, 15rem); margin: auto; }
+  .poster { width: min(100%, 12rem); margin: auto; }
+  .rules { font-size: 0.88rem; }
   .lede { font-size: 1.15rem; }
   .cakes { grid-template-columns: repeat(2, minmax(0, 1fr)); }
 }

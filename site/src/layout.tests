@@ -1,0 +1,25 @@
+import test_tabs { BrowserTab, css, open_tab }
+import ./playing { first_cake, hold_button }
+
+fn is_in_window(tab: BrowserTab, target: Str, width: Int, height: Int) -> Bool {
+  box = tab.bounding_box(target)
+  box.x >= 0.0
+    and box.y >= 0.0
+    and box.x + box.width <= F64(width)
+    and box.y + box.height <= F64(height)
+}
+
+test "the whole board fits on phones and laptops, with nothing to scroll to" with test_tabs {
+  set_time_limit(120s)
+  tab = open_tab("/?room=1")
+  tab.resize(360, 640)
+  expect not tab.overflows_horizontally(css("html"))
+  tab.click(first_cake)
+  tab.click("Act natural")
+  for (width, height) in [(360, 640), (844, 390), (820, 1100), (1366, 650), (1920, 1000)] {
+    tab.resize(width, height)
+    for target in [css(".places"), css(".stage"), css(".case"), css(".advice"), hold_button] {
+      expect is_in_window(tab, target, width, height)
+    }
+  }
+}
