@@ -49,12 +49,12 @@ time { color: #a8413c; font-weight: 700; }
   text-align: center;
 }
 .reveal { display: grid; justify-items: center; gap: 0.6rem; }
-.reveal > p { color: var(--soft); font-size: 1rem; }
+.aftermath { display: flex; align-items: center; gap: 0.7rem; color: var(--soft); font-size: 1rem; }
+.aftermath:has(svg) { max-width: 20rem; text-align: left; }
+.aftermath svg { flex: none; width: 4.5rem; }
 h2 { margin: 0; font: 700 2rem / 1.1 var(--font-heading); }
 
 .lineup { --portrait: 7rem; display: flex; justify-content: center; gap: 0.3rem; }
-.lineup > svg { width: var(--portrait); height: var(--portrait); }
-.lineup:has(> :nth-child(3)) { --portrait: 5.5rem; }
 
 .goals { display: grid; gap: 0.3rem; margin-top: 0.4rem; color: #a395b0; text-align: left; }
 .goals li { display: flex; align-items: center; gap: 0.5rem; }

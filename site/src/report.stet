@@ -58,14 +58,16 @@ view Verdict(evening: Evening) {
         for suspect in reasoning.accused(@accusation) {
           <Portrait suspect={suspect} is_accused={true}/>
         }
+      </div>
+      <h2>"“{reasoning.accusation_text(@accusation)}”"</h2>
+      <p class="aftermath">
         if @accusation != :dog {
-          <svg viewBox="-125 -125 250 240" aria-hidden="true">
+          <svg viewBox="-125 -95 250 185" aria-hidden="true">
             <DogFace look={0.0} mood={:smug}/>
           </svg>
         }
-      </div>
-      <h2>"“{reasoning.accusation_text(@accusation)}”"</h2>
-      <p>{reasoning.aftermath(evening.notes)}</p>
+        {reasoning.aftermath(evening.notes)}
+      </p>
       <ul class="goals">
         for i, goal in goals key i {
           <li class.won={i < @stars}>
