@@ -71,7 +71,9 @@ view HoldButton() {
     <b>
       if game.is_held { "Staring" } else { "Hold to stare" }
     </b>
-    <small>if game.is_held { "Let go to drift on" } else { "Here, or with Space" }</small>
+    <small>
+      if game.is_held { "Let go to drift on" } else { "Here, or with Space" }
+    </small>
   </button>
 }
 

@@ -4,7 +4,7 @@ import ./gaze { Gaze, Glimpse }
 import ./mind { Hunch, Mind }
 import ./night { Night }
 import ./notebook { Clue, Note }
-import ./owner { Finding, Owner }
+import ./owner { Finding, Owner, owner_after_step }
 import ./room { Place }
 import ./stash { Stash }
 
@@ -64,6 +64,12 @@ pub fn Evening.step(edit self, is_held: Bool) -> Finding? {
   claim if old @is_over() { identical(self, old self) } else { @now == old @now + 1 }
   claim @stash == old @stash and @night == old @night
   claim if not old @is_over() { is_held == (@gaze.position == old @gaze.position) }
+
+  // All that the owner is shown is where the eyes now are and how they're moving.
+  claim if not old @is_over() {
+    (@owner, result)
+      == owner_after_step(old @owner, @gaze.seen_from(old @owner.position), @night.tempo)
+  }
 
   // A note is only ever added at the end, at the moment that she finds its clue.
   claim @notes == old @notes or match result {

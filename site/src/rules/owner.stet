@@ -69,6 +69,8 @@ pub fn Owner.step(edit self, glimpse: Glimpse, tempo: Tempo) -> Finding? {
     @has_searched(place) == (old @has_searched(place) or is_just_searched)
   }
 
+  // While she's looking, she takes in just what she's shown.
+  claim if old @attention == :looking { @mind == after_watching(old @mind, glimpse) }
   claim if result == some(:shiftiness) { old @attention == :looking and glimpse.sight != :owner }
 
   finding: Finding? = match @attention {
@@ -124,10 +126,16 @@ fn Owner.switch_to(edit self, attention: Attention, ticks: Ticks) {
 // Unless she's looking at the dog, it makes no difference to her what his eyes are doing.
 pub proof fn learns_only_while_looking(owner: Owner, one: Glimpse, other: Glimpse, tempo: Tempo) {
   require owner.attention != :looking
-  claim after_step(owner, one, tempo) == after_step(owner, other, tempo)
+  claim owner_after_step(owner, one, tempo) == owner_after_step(owner, other, tempo)
 }
 
-fn after_step(take owner: Owner, glimpse: Glimpse, tempo: Tempo) -> (Owner, Finding?) {
+// These two let a claim speak of a step without taking it.
+fn after_watching(take mind: Mind, glimpse: Glimpse) -> Mind {
+  _ = mind.watch(glimpse)
+  mind
+}
+
+pub fn owner_after_step(take owner: Owner, glimpse: Glimpse, tempo: Tempo) -> (Owner, Finding?) {
   finding = owner.step(glimpse, tempo)
   (owner, finding)
 }
