@@ -1,7 +1,9 @@
 import test_tabs { css, open_tab, wait }
-import ./playing { begin, clock, first_cake, gaze_x, hold_button, owner_x }
+import ./playing { begin, clock, first_cake, gaze_x, hold_button, owner_x, x_in }
 
 with test_tabs
+
+const first_pupil = ".stage [class*=dog-] > g:nth-of-type(2) g:has(> .pupil)"
 
 test "nothing moves until the player is ready" {
   tab = open_tab("/?room=1")
@@ -35,6 +37,7 @@ test "Enter holds the button, which has the focus" {
 }
 
 test "the eyes stay frozen until both the key and the pointer let go, wherever that is" {
+  set_time_limit(120s)
   tab = begin()
   tab.point_at(css(".stage"), 50, 50)
   tab.pointer_down()
@@ -49,6 +52,7 @@ test "the eyes stay frozen until both the key and the pointer let go, wherever t
 }
 
 test "a finger holds the button" {
+  set_time_limit(120s)
   tab = test_tabs.open_blank_tab()
   tab.add_touch_screen()
   tab.visit("/?room=1")
@@ -108,6 +112,7 @@ test "she speaks her mind, and the dog is told what to do about it" {
 }
 
 test "the game plays with sound, which can be turned off for good without taking Space from the dog" {
+  set_time_limit(120s)
   tab = open_tab("/?room=1")
   tab.click(first_cake)
   tab.click("Act natural")
@@ -120,4 +125,18 @@ test "the game plays with sound, which can be turned off for good without taking
   tab.reload()
   tab.click(first_cake)
   expect tab.is_visible("Turn sound on")
+}
+
+test "the plate, the dog's pupils and the arrow are all drawn where they should be" {
+  tab = begin()
+  expect tab.attribute(css("g:has(> g > .alarm)"), "transform") == "translate(765 400)"
+  expect tab.attribute(css(".arrow"), "d")?.starts_with("M54 ") == true
+
+  // He starts at the toddler, 170 of 595 units left of center, and a pupil can move 14 each way.
+  expect x_in(tab.attribute(css(first_pupil), "transform") else "") == -4.0
+
+  // By now his eyes have turned back from the right wall.
+  wait(3500ms)
+  expect x_in(tab.attribute(css(first_pupil), "transform") else "") > 5.0
+  expect tab.attribute(css(".arrow"), "d")?.starts_with("M-54 ") == true
 }

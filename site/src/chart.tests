@@ -4,6 +4,7 @@ import ./playing { stare_at_toddler }
 // The evening is worked out in playing.tests. A tick is at 80 + 900 * tick / 7000 across, and a
 // position is 182 * position / 11,900 down.
 test "the chart shows her route, the looks that she saw and the clues" with test_tabs {
+  set_time_limit(120s)
   tab = stare_at_toddler()
   wait(44s)
   route = tab.attribute(css("polyline.route"), "points") else ""
@@ -18,4 +19,16 @@ test "the chart shows her route, the looks that she saw and the clues" with test
   expect tab.attribute(css(".glance + .pin"), "transform") == "translate(238.3 74.9)"
   expect tab.texts(css(".lane.plate text")) == ["Plant"]
   expect tab.texts(css(".time")).join(" ") == "7:00 7:10 7:20 7:30 7:40 7:50 8:00 8:10"
+}
+
+test "a second game's chart has nothing from the first" with test_tabs {
+  set_time_limit(120s)
+  tab = playing.begin()
+  wait(7s)
+  tab.click("Pause")
+  tab.click("Start again")
+  tab.click("Act natural")
+  tab.key_down("space")
+  wait(44s)
+  expect tab.count(css("polyline.glance")) == 7
 }

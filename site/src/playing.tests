@@ -24,7 +24,7 @@ pub fn gaze_x(tab: BrowserTab) -> F64 { x_in(tab.attribute(css(".spot"), "transf
 
 pub fn owner_x(tab: BrowserTab) -> F64 { x_in(tab.attribute(css(".owner"), "transform") else "") }
 
-fn x_in(transform: Str) -> F64 {
+pub fn x_in(transform: Str) -> F64 {
   inside = transform.strip_prefix("translate(") else panic("it isn't a translation")
   inside.cut(' ').0.to_float() else panic("it has no x")
 }

@@ -4,6 +4,7 @@ import ./playing { begin, clock, play_cunningly, stare_at_toddler }
 with test_tabs
 
 test "a dog who's caught reads just the clues that she found, in order" {
+  set_time_limit(120s)
   tab = stare_at_toddler()
   wait(41s)
   expect tab.texts(css(".speech")) == ["The PLATE! Biscuit!"]
@@ -17,11 +18,14 @@ test "a dog who's caught reads just the clues that she found, in order" {
     "I kept looking round at Biscuit. He would hardly meet my eye.",
     "Biscuit wouldn't look at the plant. I found the cake plate, licked clean.",
   ]
+  expect tab.attribute(css(".notebook li:first-child [role=img]"), "aria-label")
+    == "Points to the toddler"
   expect tab.texts(css("h2")) == ["“It was you, Biscuit.”"]
   expect tab.count(css(".won")) == 0 and not tab.is_visible("Next cake")
 }
 
 test "a key that's held to the end neither skips the report nor sticks in the next game" {
+  set_time_limit(120s)
   tab = stare_at_toddler()
   wait(44s)
   tab.key_up("space")
