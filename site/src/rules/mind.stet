@@ -43,6 +43,11 @@ pub fn Lead.reason(self) -> Reason {
   claim if result == :staring { @staring > 0 }
   claim if result == :avoiding { @ticks_ignored > ticks_before_avoiding_shows }
 
+  // The reason that she gives is the stronger one, and she owns up to any long stare or avoidance.
+  claim if result == :staring { @staring >= @avoiding() }
+  claim if result == :avoiding { not @is_searched and @avoiding() > @staring }
+  claim if result == :hunch { @staring < 100 and @avoiding() < 100 }
+
   worth_mentioning = 100
   if max(@staring, @avoiding()) < worth_mentioning { return :hunch }
   if @staring >= @avoiding() { :staring } else { :avoiding }
@@ -68,7 +73,9 @@ fn Lead.after_seeing(self, place: Place, glimpse: Glimpse) -> Lead {
 pub type Mind { leads: [Lead; room.place_count], pub readonly doubt: Doubt = 0 }
 
 pub fn Mind.new(hunches: [Hunch; room.place_count]) -> Mind {
-  claim every place: Place { not result.lead(place).is_searched }
+  // She begins with her hunches, and nothing else.
+  claim every place: Place { result.lead(place) == Lead { hunch: hunches[Int(place)] } }
+  claim result.doubt == 0
 
   var leads = [Lead { hunch: 0 }; room.place_count]
   for i in 0..room.place_count { leads[i] = Lead { hunch: hunches[i] } }
@@ -80,24 +87,32 @@ pub fn Mind.lead(self, place: Place) -> Lead { @leads[Int(place)] }
 // Takes in one tick of the dog's face. Returns true if that's the tick in which she decides that
 // he's being shifty, after which her doubt starts again from nothing.
 pub fn Mind.watch(edit self, glimpse: Glimpse) -> Bool {
-  // A stare adds to a place, and so does being ignored.
+  // A stare adds to a place, and so does being ignored. An old stare fades a point at a time.
   claim every place: Place {
     before = old @lead(place)
     after = @lead(place)
     if glimpse.sight == :place(place) {
-      after.avoiding() == 0
+      after.ticks_ignored == 0
         and after.staring == min(before.staring + glimpse.pace.interest, most_from_staring)
     } else {
-      after.staring <= before.staring
+      after.staring == max(before.staring - 1, 0)
         and after.ticks_ignored == min(before.ticks_ignored + 1, longest_ignored)
     }
   }
 
+  // Watching leaves her hunches alone, and is no substitute for a search.
+  claim every place: Place { @lead(place).hunch == old @lead(place).hunch }
   claim every place: Place { @lead(place).is_searched == old @lead(place).is_searched }
 
   // Meeting her eye never makes her doubt him more, and anything else does.
   claim if glimpse.sight == :owner { not result and @doubt <= old @doubt }
-  claim if glimpse.sight != :owner { result or @doubt > old @doubt }
+  claim if glimpse.sight == :owner and old @doubt > 0 { @doubt < old @doubt }
+  claim if glimpse.sight != :owner {
+    @doubt == if result { 0 } else { old @doubt + 1 }
+  }
+
+  // She finds him shifty just when her doubt is full and he still won't meet her eye.
+  claim result == (old @doubt == most_doubt and glimpse.sight != :owner)
 
   for i in 0..room.place_count { @leads[i] = @leads[i].after_seeing(Place.all[i], glimpse) }
   if glimpse.sight == :owner {
@@ -113,6 +128,7 @@ pub fn Mind.watch(edit self, glimpse: Glimpse) -> Bool {
 // A search settles most of what she held against a place, but a new stare can bring her back.
 pub fn Mind.rule_out(edit self, place: Place) {
   claim @lead(place).is_searched
+  claim @lead(place).staring == 0 and @lead(place).hunch <= old @lead(place).hunch / 2
   claim every other: Place { other == place or @lead(other) == old @lead(other) }
   claim @doubt == old @doubt
 
@@ -127,6 +143,13 @@ pub fn Mind.appeal(self, place: Place, from: Position) -> Int {
 pub fn Mind.prime_place(self, from: Position) -> Place {
   claim every other: Place { @appeal(other, from) <= @appeal(result, from) }
 
+  // She passes over a place only if what more she holds against it wouldn't pay for the extra walk.
+  claim every other: Place {
+    extra_suspicion = held_against(@lead(other)) - held_against(@lead(result))
+    extra_walk = distance(from, other.stand) - distance(from, result.stand)
+    extra_suspicion * millimeters_per_point <= extra_walk
+  }
+
   // She never walks past a place that she suspects just as much.
   claim every other: Place {
     if distance(from, other.stand) < distance(from, result.stand) {
@@ -135,4 +158,51 @@ pub fn Mind.prime_place(self, from: Position) -> Place {
   }
 
   Place.all.max_by(place => @appeal(place, from)) else panic("the room has no places")
+}
+
+// What her suspicion of a place should come to. It's kept apart from the code that it checks.
+spec fn held_against(lead: Lead) -> Int {
+  is_avoided = not lead.is_searched and lead.ticks_ignored > ticks_before_avoiding_shows
+  for_avoiding = if is_avoided { lead.ticks_ignored - ticks_before_avoiding_shows } else { 0 }
+  lead.hunch + lead.staring + for_avoiding
+}
+
+// Her hunches are about level, and she holds nothing else against any place.
+pub spec fn Mind.is_open(self) -> Bool {
+  every place: Place {
+    hunch = @lead(place).hunch
+    @lead(place) == Lead { hunch } and every other: Place { @lead(other).hunch <= hunch + 50 }
+  }
+}
+
+// While her mind is open, half a second's stare sends her to any place, from anywhere in the room.
+pub fn a_stare_draws_her(edit mind: Mind, place: Place, from: Position) -> Bool {
+  proved require mind.is_open()
+  claim result
+
+  spec at_first = mind
+  for ticks in 0..50 {
+    invariant every other: Place {
+      hunch = at_first.lead(other).hunch
+      mind.lead(other)
+        == if other == place {
+          Lead { hunch, staring: ticks * 5 }
+        } else {
+          Lead { hunch, ticks_ignored: ticks }
+        }
+    }
+
+    _ = mind.watch(Glimpse { sight: :place(place), pace: :frozen })
+  }
+
+  mind.prime_place(from) == place and mind.lead(place).reason() == :staring
+}
+
+// If he avoids just one place for long enough, she goes there from anywhere in the room, however
+// hard he stares at the others.
+pub proof fn avoiding_draws_her(mind: Mind, place: Place, from: Position) {
+  require not mind.lead(place).is_searched and mind.lead(place).ticks_ignored >= 1300
+  require every other: Place { mind.lead(other).hunch <= mind.lead(place).hunch + 50 }
+  require every other: Place { other == place or mind.lead(other).ticks_ignored <= 450 }
+  claim mind.prime_place(from) == place
 }

@@ -27,7 +27,11 @@ pub const furniture: List<Place> = [:curtains, :armchair, :sofa, :plant, :piano]
 // What the dog's eyes are resting on.
 pub type Sight = owner | place(Place)
 
-pub fn distance(from: Position, to: Position) -> Position { (from - to).abs() }
+pub fn distance(from: Position, to: Position) -> Position {
+  claim result == max(from, to) - min(from, to)
+
+  (from - to).abs()
+}
 
 pub fn place_at(position: Position) -> Place {
   claim distance(position, result.middle) <= share / 2
