@@ -33,6 +33,16 @@ pub type Evening {
   }
 
 pub fn Evening.new(night: Night, seed: Int) -> Evening {
+  claim result.night == night and result.now == 0 and result.notes.is_empty()
+  claim result.owner.attention == :busy and result.owner.ticks_searched == 0
+
+  // Her hunches begin about level, and are just the numbers that are drawn next after the deal.
+  claim result.owner.mind.is_open()
+  claim result.owner.mind == mind_drawn_blind(seed, night.traces)
+
+  // The plate does decide where she comes in, which is never near it.
+  claim room.distance(result.owner.position, result.stash.evidence.middle) >= 2 * room.share
+
   var rng = random.new(seed)
   stash = Stash.deal(edit rng, night.traces)
 
@@ -42,7 +52,7 @@ pub fn Evening.new(night: Night, seed: Int) -> Evening {
   Evening { night, stash, gaze: Gaze(:toddler), owner }
 }
 
-// Her hunches begin about level, and owe nothing to what's hidden.
+// It's given only the generator, so that her hunches can owe nothing to what's hidden.
 fn first_hunches(edit rng: Rng) -> [Hunch; room.place_count] {
   var hunches: [Hunch; room.place_count] = [0; room.place_count]
   for i in 0..room.place_count { hunches[i] = rng.between(390, 440) }
@@ -115,6 +125,13 @@ pub proof fn button_is_unseen_behind_her_back(evening: Evening) {
 // The game ends early just when the plate is in her notes.
 pub proof fn caught_means_plate_was_found(evening: Evening) {
   claim evening.is_caught() == evening.notes.any(note => note.clue.is_plate())
+}
+
+// The mind that she'd have if the deal were thrown away unseen.
+fn mind_drawn_blind(seed: Int, traces: Size) -> Mind {
+  var rng = random.new(seed)
+  _ = Stash.deal(edit rng, traces)
+  Mind(first_hunches(edit rng))
 }
 
 fn after_step(take evening: Evening, is_held: Bool) -> Evening {

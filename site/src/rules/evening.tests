@@ -60,3 +60,19 @@ test "three stars can be won on every night" {
     expect seeds.any(seed => notebook.stars_for(play(:cunning, night, seed).notes) == 3)
   }
 }
+
+// The deal and the hunches share a generator, so a proof can't show that they're unrelated.
+test "her best first hunch is no more likely to be the plate's place than any other" {
+  for night in Night.all {
+    var times_first = 0, times_last = 0
+    for seed in 0..2100 {
+      evening = Evening(night, seed)
+      by_hunch = Place.all.sorted_by(place => evening.owner.mind.lead(place).hunch)
+      if by_hunch.last() == evening.stash.evidence { times_first += 1 }
+      if by_hunch.first() == evening.stash.evidence { times_last += 1 }
+    }
+
+    // Chance gives 300 of each, give or take 16.
+    expect 250 <= times_first <= 350 and 250 <= times_last <= 350
+  }
+}

@@ -177,12 +177,11 @@ pub spec fn Mind.is_open(self) -> Bool {
 
 // While her mind is open, half a second's stare sends her to any place, from anywhere in the room.
 pub fn a_stare_draws_her(edit mind: Mind, place: Place, from: Position) -> Bool {
-  proved require mind.is_open()
-  claim result
+  claim if old mind.is_open() { result }
 
   spec at_first = mind
   for ticks in 0..50 {
-    invariant every other: Place {
+    invariant not at_first.is_open() or every other: Place {
       hunch = at_first.lead(other).hunch
       mind.lead(other)
         == if other == place {
