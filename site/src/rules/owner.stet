@@ -29,11 +29,19 @@ pub type Owner {
   ticks_left: Ticks = ticks_between_glances[0],
   beat: Beat = 0,
 }
+  // Her back is never turned for long enough to fit in a whole search.
+  claim if @attention == :busy { @ticks_left < search_ticks }
 
 pub fn Owner.new(mind: Mind, position: Position) -> Owner { Owner { mind, position } }
 
 // She has no plan apart from her suspicions, so she changes course as soon as they do.
-pub fn Owner.goal(self) -> Place { @mind.prime_place(@position) }
+pub fn Owner.goal(self) -> Place {
+  claim every other: Place {
+    @mind.appeal(other, @position) <= @mind.appeal(result, @position)
+  }
+
+  @mind.prime_place(@position)
+}
 
 pub fn Owner.is_at_goal(self) -> Bool { @position == @goal().stand }
 
@@ -70,8 +78,26 @@ pub fn Owner.step(edit self, glimpse: Glimpse, tempo: Tempo) -> Finding? {
   }
 
   // While she's looking, she takes in just what she's shown.
-  claim if old @attention == :looking { @mind == after_watching(old @mind, glimpse) }
+  claim if old @attention == :looking {
+    (@mind, result == some(:shiftiness)) == after_watching(old @mind, glimpse)
+  }
+
   claim if result == some(:shiftiness) { old @attention == :looking and glimpse.sight != :owner }
+
+  // At any other time, all that changes her mind is the end of a search, and only about that place.
+  claim if old @attention != :looking and result is none { @mind == old @mind }
+  claim if result is some(:search(place, _)) { @mind == after_ruling_out(old @mind, place) }
+
+  // She gives the full warning before each look, and then looks for the full time.
+  claim if old @ticks_left > 1 {
+    @attention == old @attention and @ticks_left == old @ticks_left - 1
+  } else {
+    match old @attention {
+      :busy => @attention == :turning and @ticks_left == tempo.turn
+      :turning => @attention == :looking and @ticks_left == tempo.glance
+      :looking => @attention == :busy
+    }
+  }
 
   finding: Finding? = match @attention {
     :busy => @pursue_goal(tempo)
@@ -119,6 +145,8 @@ fn Owner.count_down(edit self, tempo: Tempo) {
 }
 
 fn Owner.switch_to(edit self, attention: Attention, ticks: Ticks) {
+  require attention != :busy or ticks < search_ticks
+
   @attention = attention
   @ticks_left = ticks
 }
@@ -129,9 +157,38 @@ pub proof fn learns_only_while_looking(owner: Owner, one: Glimpse, other: Glimps
   claim owner_after_step(owner, one, tempo) == owner_after_step(owner, other, tempo)
 }
 
-// These two let a claim speak of a step without taking it.
-fn after_watching(take mind: Mind, glimpse: Glimpse) -> Mind {
-  _ = mind.watch(glimpse)
+// Whatever his eyes do, she watches him for a whole glance between starting a search and ending it.
+pub fn watches_during_every_search(edit owner: Owner, glimpses: [Glimpse], tempo: Tempo) -> Bool {
+  require owner.ticks_searched == 0
+  claim result
+
+  var ticks_watched = 0
+  for glimpse in glimpses {
+    // In mid-search, either she has had her glance, or it will come before the search can end.
+    invariant ticks_watched >= 0
+    invariant owner.ticks_searched == 0 or ticks_watched >= tempo.glance or match owner.attention {
+      :busy => owner.ticks_searched + owner.ticks_left < search_ticks
+      :turning => true
+      :looking => ticks_watched + owner.ticks_left >= tempo.glance
+    }
+
+    if owner.ticks_searched == 0 { ticks_watched = 0 }
+    if owner.attention == :looking { ticks_watched += 1 }
+    finding = owner.step(glimpse, tempo)
+    if finding is some(:search(_, _)) and ticks_watched < tempo.glance { return false }
+  }
+
+  true
+}
+
+// These three let a claim speak of a step without taking it.
+fn after_watching(take mind: Mind, glimpse: Glimpse) -> (Mind, Bool) {
+  is_shifty = mind.watch(glimpse)
+  (mind, is_shifty)
+}
+
+fn after_ruling_out(take mind: Mind, place: Place) -> Mind {
+  mind.rule_out(place)
   mind
 }
 
