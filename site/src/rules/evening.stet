@@ -1,6 +1,6 @@
 // One whole game, which joins the dog's eyes, the owner and her notebook, a tick at a time.
 import random { Rng }
-import ./gaze { Gaze, Glimpse }
+import ./gaze { Gaze, Glimpse, Speed }
 import ./mind { Hunch, Mind }
 import ./night { Night }
 import ./notebook { Clue, Note }
@@ -33,6 +33,7 @@ pub type Evening {
   }
 
 pub fn Evening.new(night: Night, seed: Int) -> Evening {
+  claim never panics
   claim result.night == night and result.now == 0 and result.notes.is_empty()
   claim result.owner.attention == :busy and result.owner.ticks_searched == 0
 
@@ -67,13 +68,22 @@ pub fn Evening.has_eye_contact(self) -> Bool {
 
 pub fn Evening.is_caught(self) -> Bool { @owner.has_searched(@stash.evidence) }
 
-pub fn Evening.is_over(self) -> Bool { @is_caught() or @now == @night.bedtime }
+pub fn Evening.is_over(self) -> Bool {
+  // Nothing ends an evening but the plate and bedtime, and each of them does.
+  claim result == (@notes.any(note => note.clue.is_plate()) or @now >= @night.bedtime)
+
+  @is_caught() or @now == @night.bedtime
+}
 
 // Plays one tick, and returns what she turned up in it, even if that's nothing new.
 pub fn Evening.step(edit self, is_held: Bool) -> Finding? {
+  claim never panics
   claim if old @is_over() { identical(self, old self) } else { @now == old @now + 1 }
   claim @stash == old @stash and @night == old @night
   claim if not old @is_over() { is_held == (@gaze.position == old @gaze.position) }
+  claim if not old @is_over() {
+    @gaze == gaze_after_step(old @gaze, is_held, @night.tempo.gaze, @stash.evidence)
+  }
 
   // All that the owner is shown is where the eyes now are and how they're moving.
   claim if not old @is_over() {
@@ -109,6 +119,12 @@ pub fn Evening.step(edit self, is_held: Bool) -> Finding? {
 }
 
 fn clue_from(finding: Finding, stash: Stash) -> Clue {
+  // She writes down what happened: the place that she searched, why, and what was there.
+  claim (result == :shiftiness) == (finding == :shiftiness)
+  claim if result is :found(item, place, reason) {
+    finding == :search(place, reason) and item == stash.item_at(place)
+  }
+
   match finding {
     :shiftiness => :shiftiness
     :search(place, reason) => :found(stash.item_at(place), place, reason)
@@ -132,6 +148,11 @@ fn mind_drawn_blind(seed: Int, traces: Size) -> Mind {
   var rng = random.new(seed)
   _ = Stash.deal(edit rng, traces)
   Mind(first_hunches(edit rng))
+}
+
+fn gaze_after_step(take gaze: Gaze, is_held: Bool, speed: Speed, evidence: Place) -> Gaze {
+  gaze.step(is_held, speed, evidence)
+  gaze
 }
 
 fn after_step(take evening: Evening, is_held: Bool) -> Evening {

@@ -37,6 +37,19 @@ pub fn Gaze.step(edit self, is_held: Bool, speed: Speed, evidence: Place) {
   claim if is_held { @is_going_right == old @is_going_right }
   claim distance(@position, old @position) <= speed
 
+  // Free eyes go the way that they're heading, and turn back only at a wall.
+  claim if not is_held { @is_going_right == (@position > old @position) }
+  claim if leftmost < old @position < rightmost { @is_going_right == old @is_going_right }
+
+  // They slow down just when they're over the evidence.
+  claim if not is_held {
+    (@pace == :lingering) == (distance(old @position, evidence.middle) <= guilty_reach)
+  }
+
+  claim if not is_held and leftmost < @position < rightmost {
+    distance(@position, old @position) == if @pace == :lingering { speed / 2 } else { speed }
+  }
+
   if is_held {
     @pace = :frozen
     return
@@ -54,5 +67,13 @@ pub fn Gaze.step(edit self, is_held: Bool, speed: Speed, evidence: Place) {
 }
 
 pub fn Gaze.seen_from(self, owner: Position) -> Glimpse {
+  // She sees the eyes as they really are.
+  claim result.pace == @pace
+  claim match result.sight {
+    :owner => distance(@position, owner) <= room.owner_reach
+    :place(place) => distance(@position, owner) > room.owner_reach
+      and distance(@position, place.middle) <= room.share / 2
+  }
+
   Glimpse { sight: room.sight_at(@position, owner), pace: @pace }
 }

@@ -7,7 +7,7 @@ pub const place_count = 7
 pub const share = 1700
 
 // A gaze that comes this near the owner lands on her, and not on what's behind her.
-const owner_reach = 420
+pub const owner_reach = 420
 
 pub type Position = Int where 0 <= it <= width
 
@@ -40,6 +40,9 @@ pub fn place_at(position: Position) -> Place {
 }
 
 pub fn sight_at(gaze: Position, owner: Position) -> Sight {
+  claim (result == :owner) == (owner - owner_reach <= gaze <= owner + owner_reach)
+  claim if result is :place(place) { distance(gaze, place.middle) <= share / 2 }
+
   if distance(gaze, owner) <= owner_reach { :owner } else { :place(place_at(gaze)) }
 }
 

@@ -28,10 +28,17 @@ const traces_of_dog: List<MinorItem> = [:paw_print, :collar]
 pub type Stash { items: [Item; room.place_count], pub readonly evidence: Place }
   claim every place: Place { (@items[Int(place)] == :plate) == (place == @evidence) }
 
-pub fn Stash.item_at(self, place: Place) -> Item { @items[Int(place)] }
+pub fn Stash.item_at(self, place: Place) -> Item {
+  claim (result == :plate) == (place == @evidence)
+
+  @items[Int(place)]
+}
 
 // Hides the plate in a piece of furniture, and fills the rest with traces and red herrings.
 pub fn Stash.deal(edit rng: Rng, traces: Size) -> Stash {
+  claim result.evidence is not :cat | :toddler
+  claim result.item_at(:cat) == :whiskers and result.item_at(:toddler) == :hands
+
   evidence = room.furniture[rng.below(room.furniture.size)]
   var herrings: List<MinorItem> = [:fur, :spoon, :ribbon, :sock]
   rng.shuffle(edit herrings)
