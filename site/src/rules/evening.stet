@@ -3,7 +3,7 @@ import random { Rng }
 import ./gaze { Gaze, Glimpse, Speed }
 import ./mind { Hunch, Mind }
 import ./night { Night }
-import ./notebook { Clue, Note }
+import ./notebook { Clue, Note, has_plate, stars_for }
 import ./owner { Finding, Owner, owner_after_step }
 import ./room { Place }
 import ./stash { Stash }
@@ -70,7 +70,7 @@ pub fn Evening.is_caught(self) -> Bool { @owner.has_searched(@stash.evidence) }
 
 pub fn Evening.is_over(self) -> Bool {
   // Nothing ends an evening but the plate and bedtime, and each of them does.
-  claim result == (@notes.any(note => note.clue.is_plate()) or @now >= @night.bedtime)
+  claim result == (has_plate(@notes) or @now >= @night.bedtime)
 
   @is_caught() or @now == @night.bedtime
 }
@@ -140,7 +140,14 @@ pub proof fn button_is_unseen_behind_her_back(evening: Evening) {
 
 // The game ends early just when the plate is in her notes.
 pub proof fn caught_means_plate_was_found(evening: Evening) {
-  claim evening.is_caught() == evening.notes.any(note => note.clue.is_plate())
+  claim evening.is_caught() == has_plate(evening.notes)
+}
+
+// A finished evening wins a star just if he lasted until bedtime without being caught.
+pub proof fn a_star_means_he_lasted(evening: Evening) {
+  require evening.is_over()
+  claim (stars_for(evening.notes) >= 1)
+    == (evening.now == evening.night.bedtime and not evening.is_caught())
 }
 
 // The mind that she'd have if the deal were thrown away unseen.

@@ -7,6 +7,8 @@ pub type Clue = shiftiness | found(item: Item, place: Place, reason: Reason)
 pub data Note { key tick: Int, clue: Clue }
 
 pub fn Clue.suspect(self) -> Suspect {
+  claim result == points_to(self)
+
   match self {
     :shiftiness => :dog
     :found(item, _, _) => item.suspect
@@ -17,7 +19,22 @@ pub fn Clue.is_from(self, place: Place) -> Bool { self is :found(_, at, _) and a
 
 pub fn Clue.is_plate(self) -> Bool { self is :found(:plate, _, _) }
 
+// The claims go by these two, which share nothing with the code that they check.
+pub spec fn points_to(clue: Clue) -> Suspect {
+  match clue {
+    :found(:whiskers | :fur | :ribbon, _, _) => :cat
+    :found(:hands | :spoon | :sock, _, _) => :toddler
+    :found(:plate | :paw_print | :collar, _, _) | :shiftiness => :dog
+  }
+}
+
+pub spec fn has_plate(notes: [Note]) -> Bool {
+  notes.any(note => note.clue is :found(:plate, _, _))
+}
+
 pub fn count_against(notes: [Note], suspect: Suspect) -> Size {
+  claim result == notes.count(note => points_to(note.clue) == suspect)
+
   notes.count(note => note.clue.suspect() == suspect)
 }
 
@@ -28,10 +45,9 @@ pub fn accuse(notes: [Note]) -> Accusation {
   spec against_dog = count_against(notes, :dog)
   spec against_cat = count_against(notes, :cat)
   spec against_toddler = count_against(notes, :toddler)
-  spec has_plate = notes.any(note => note.clue.is_plate())
   claim (result == :nobody) == notes.is_empty()
   claim (result == :dog)
-    == (has_plate or (against_dog > 0 and against_dog >= max(against_cat, against_toddler)))
+    == (has_plate(notes) or (against_dog > 0 and against_dog >= max(against_cat, against_toddler)))
   claim if result == :cat { against_cat > max(against_dog, against_toddler) }
   claim if result == :toddler { against_toddler > max(against_dog, against_cat) }
   claim if result == :cat_and_toddler { against_cat == against_toddler > against_dog }
@@ -55,6 +71,11 @@ pub type Stars = Int where 0 <= it <= 3
 // One star is for lasting until bedtime, two for escaping the blame as well, and three for getting
 // someone else blamed without a single clue against the dog.
 pub fn stars_for(notes: [Note]) -> Stars {
+  claim (result >= 1) == not has_plate(notes)
+  claim (result >= 2) == (accuse(notes) != :dog)
+  claim (result == 3)
+    == (accuse(notes) != :nobody and every note in notes { points_to(note.clue) != :dog })
+
   if notes.any(note => note.clue.is_plate()) { return 0 }
   match accuse(notes) {
     :dog => 1
