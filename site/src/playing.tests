@@ -8,13 +8,13 @@ pub const first_cake = "Sponge cake, 0 of 3 stars"
 pub const hold_button = "Hold to freeze your eyes"
 
 // Opens a known room, and begins the evening.
-pub fn begin(room: Int = 1) -> BrowserTab {
+pub fn begin(room: Int = 1, night: Night = :sponge) -> BrowserTab {
   tab = open_tab("/?room={room}")
   tab.set_frame_rate(10)
 
   // Sound would move the test to Chromium, which is much slower.
   tab.store(:local, "who-ate-the-cake-muted", "true")
-  tab.click(first_cake)
+  tab.click("{night.cake}, 0 of 3 stars")
   tab.click("Act natural")
   tab
 }
@@ -27,6 +27,20 @@ pub fn owner_x(tab: BrowserTab) -> F64 { x_in(tab.attribute(css(".owner"), "tran
 pub fn x_in(transform: Str) -> F64 {
   inside = transform.strip_prefix("translate(") else panic("it isn't a translation")
   inside.cut(' ').0.to_float() else panic("it has no x")
+}
+
+// Whom or what a small picture shows, going by the paint and not by any label.
+pub fn drawn_in(tab: BrowserTab, selector: Str) -> Text {
+  marks = [
+    ("cat", `ellipse[fill="#aab3c4"]`),
+    ("toddler", `circle[fill="#f4c29c"]`),
+    ("dog", "[class*=dog-]"),
+    ("plate", `circle[stroke="#c5cedb"]`),
+  ]
+  marks
+    .filter(((_, mark)) => tab.count(css("{selector} {mark}")) > 0)
+    .map(((name, _)) => "{name}")
+    .join(" and ")
 }
 
 pub fn clock(tab: BrowserTab) -> Text { tab.texts(css("[role=timer]")).join("") }

@@ -7,8 +7,8 @@ import ./game
 import ./rules/diary { Diary }
 import ./rules/evening { Evening }
 import ./rules/night { clock_time }
-import ./rules/notebook { Note, accuse, stars_for }
-import ./rules/reasoning
+import ./rules/notebook { accuse, stars_for }
+import ./rules/reasoning { Line }
 
 const goals: List<Text> = [
   "Last until bedtime",
@@ -32,18 +32,20 @@ view Notebook(evening: Evening) {
       <small>"Her notes on the matter of the {evening.night.cake.lower_ascii()}"</small>
     </h1>
     <ol>
-      for i, note in evening.notes { <NoteLine note={note} number={i + 1}/> }
+      for i, line in reasoning.explanation(evening.notes) key i {
+        <NoteLine line={line} number={i + 1}/>
+      }
     </ol>
     <p class="summing-up">{reasoning.summing_up(evening.notes)}</p>
   </section>
 }
 
-view NoteLine(note: Note, number: Int) {
+view NoteLine(line: Line, number: Int) {
   <li style.--line="{number}">
-    <time>{clock_time(note.tick)}</time>
-    <p>"{reasoning.lead_up(note.clue)} " <b>{reasoning.discovery(note.clue)}</b></p>
-    <span role="img" aria-label="Points to the {note.clue.suspect().name}">
-      <CluePicture clue={note.clue}/>
+    <time>{line.time}</time>
+    <p>"{line.lead_up} " <b>{line.discovery}</b></p>
+    <span role="img" aria-label="Points to the {line.clue.suspect().name}">
+      <CluePicture clue={line.clue}/>
     </span>
   </li>
 }

@@ -1,7 +1,50 @@
-import test_tabs { css, wait }
-import ./playing { begin, clock, play_cunningly, stare_at_toddler }
+import test_tabs { BrowserTab, css, wait }
+import ./playing { begin, clock, drawn_in, play_cunningly, stare_at_toddler }
+import ./rules/night { Night }
+import ./rules/notebook { Clue, Note }
+import ./rules/stash { Item }
 
 with test_tabs
+
+// How each thing should read, and whom it blames. It's written out here so as not to share a slip.
+table described(item: Item) -> (Str, Str) {
+  :plate     => ("the cake plate, licked clean", "dog")
+  :paw_print => ("a big paw print in jam", "dog")
+  :collar    => ("his name tag, caked in crumbs", "dog")
+  :whiskers  => ("cream all over her whiskers", "cat")
+  :fur       => ("a tuft of gray fur, stiff with icing", "cat")
+  :ribbon    => ("the cake ribbon, clawed to shreds", "cat")
+  :hands     => ("two extremely sticky hands", "toddler")
+  :spoon     => ("a very small spoon, recently used", "toddler")
+  :sock      => ("a little sock, full of sprinkles", "toddler")
+}
+
+fn sentence_for(clue: Clue) -> Text {
+  :found(item, place, reason) =
+    clue else return "I kept looking round at Biscuit. He would hardly meet my eye."
+
+  opening = match reason {
+    :hunch => "I had a hunch about"
+    :staring => "Biscuit was staring at"
+    :avoiding => "Biscuit wouldn't look at"
+  }
+
+  "{opening} the {place.name}. I found {described(item).0}."
+}
+
+// The page lists just these notes, in this order.
+fn expect_notebook(tab: BrowserTab, notes: [Note]) {
+  expect tab.texts(css(".notebook li p")) == notes.map(note => sentence_for(note.clue))
+  expect tab.texts(css(".notebook time"))
+    == notes.map(note => "{7 + note.tick / 6000}:{(note.tick / 100 % 60).zero_pad(2)}")
+  for i, note in notes {
+    picture = ".notebook li:nth-child({i + 1}) [role=img]"
+    blamed = if note.clue is :found(item, _, _) { described(item).1 } else { "dog" }
+    expect tab.attribute(css(picture), "aria-label") == "Points to the {blamed}"
+    expect drawn_in(tab, picture)
+      == if note.clue is :found(:plate, _, _) { "plate" } else { blamed }
+  }
+}
 
 test "a dog who's caught reads just the clues that she found, in order" {
   set_time_limit(120s)
@@ -22,6 +65,24 @@ test "a dog who's caught reads just the clues that she found, in order" {
     == "Points to the toddler"
   expect tab.texts(css("h2")) == ["“It was you, Biscuit.”"]
   expect tab.count(css(".won")) == 0 and not tab.is_visible("Next cake")
+}
+
+test "on every cake, the report lists just the notes that she made" {
+  set_time_limit(120s)
+  games = [(Night.sponge, 4), (:carrot, 1), (:birthday, 56), (:wedding, 4), (:wedding, 3)]
+  var notes = List<Note>()
+  for (night, room) in games {
+    tab = begin(room: room, night: night)
+    evening = play_cunningly(tab, night: night, room: room)
+    expect_notebook(tab, evening.notes)
+    notes.extend(evening.notes)
+    tab.store(:local, "who-ate-the-cake", none)
+    tab.close()
+  }
+
+  // Between them, these games have every kind of clue, and one from after eight o'clock.
+  expect Item.all.all(item => notes.any(note => note.clue is :found(found, _, _) and found == item))
+  expect notes.any(note => note.clue == :shiftiness) and notes.any(note => note.tick > 8000)
 }
 
 test "a key that's held to the end neither skips the report nor sticks in the next game" {

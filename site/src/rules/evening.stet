@@ -22,9 +22,11 @@ pub type Evening {
   claim every note in @notes { 0 < note.tick <= @now }
   claim every i in 1..@notes.size { @notes[i - 1].tick < @notes[i].tick }
 
-  // Each thing in her notes really was hidden where she says it was.
+  // Each thing in her notes really was hidden where she says it was, and she has searched there.
   claim every note in @notes {
-    if note.clue is :found(item, place, _) { item == @stash.item_at(place) }
+    if note.clue is :found(item, place, _) {
+      item == @stash.item_at(place) and @owner.has_searched(place)
+    }
   }
 
   // There's one note for each place that she has searched, and none for any other.

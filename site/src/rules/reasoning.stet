@@ -1,9 +1,40 @@
 // Her explanation at the end. It's made from her notes alone, so it can't mention what she missed.
-import ./notebook { Accusation, Clue, Note, accuse, count_against }
+import ./night { clock_time }
+import ./notebook { Accusation, Clue, Note, accuse, count_against, has_plate }
 import ./stash { Suspect }
 
+// One note, as the player reads it.
+pub data Line { time: Text, lead_up: Text, discovery: Text, clue: Clue }
+
+pub fn explanation(notes: [Note]) -> List<Line> {
+  // There's a line for each note, in the same order, and no others.
+  claim result.size == notes.size
+  claim every i, note in notes {
+    result[i].clue == note.clue
+      and result[i].time == clock_time(note.tick)
+      and result[i].lead_up == lead_up(note.clue)
+      and result[i].discovery == discovery(note.clue)
+  }
+
+  notes.map(note => Line {
+    time: clock_time(note.tick),
+    lead_up: lead_up(note.clue),
+    discovery: discovery(note.clue),
+    clue: note.clue,
+  })
+}
+
 // What she saw in the dog that led her to a clue.
-pub fn lead_up(clue: Clue) -> Text {
+fn lead_up(clue: Clue) -> Text {
+  // It names the place that she searched, and the reason that she had.
+  claim if clue is :found(_, place, reason) {
+    result.ends_with(" {place.phrase}.") and match reason {
+      :hunch => result.starts_with("I had a hunch")
+      :staring => result.starts_with("Biscuit was staring")
+      :avoiding => result.starts_with("Biscuit wouldn't look")
+    }
+  }
+
   match clue {
     :shiftiness => "I kept looking round at Biscuit."
     :found(_, place, :hunch) => "I had a hunch about {place.phrase}."
@@ -12,7 +43,11 @@ pub fn lead_up(clue: Clue) -> Text {
   }
 }
 
-pub fn discovery(clue: Clue) -> Text {
+fn discovery(clue: Clue) -> Text {
+  // It names the thing that she found, and claims no find if there wasn't one.
+  claim result.starts_with("I found") == (clue != :shiftiness)
+  claim if clue is :found(item, _, _) { result.ends_with(" {item.phrase}.") }
+
   match clue {
     :shiftiness => "He would hardly meet my eye."
     :found(item, _, _) => "I found {item.phrase}."
@@ -21,6 +56,13 @@ pub fn discovery(clue: Clue) -> Text {
 
 // How she gets from the clues to her accusation.
 pub fn summing_up(notes: [Note]) -> Text {
+  claim result.starts_with("The plate") == has_plate(notes)
+  claim if not has_plate(notes) and not notes.is_empty() {
+    result.contains(" {count_against(notes, :cat).with_noun("clue", "clues")} against the cat")
+      and result.contains(" {count_against(notes, :toddler)} against the toddler")
+      and result.contains(" {count_against(notes, :dog)} against Biscuit")
+  }
+
   if notes.any(note => note.clue.is_plate()) {
     return "The plate settles it. Nobody else licks a plate like that."
   }

@@ -22,6 +22,8 @@ pub table Place | label: Str | phrase: Str    | middle: Position | stand: Positi
   piano         | "Piano"    | "the piano"    | 11_050           | 10_400
 }
 
+claim every place: Place { place.phrase == "the {place.name}" }
+
 pub const furniture: List<Place> = [:curtains, :armchair, :sofa, :plant, :piano]
 
 // What the dog's eyes are resting on.

@@ -20,6 +20,20 @@ pub table Item | suspect: Suspect | phrase: Str                            | out
   sock         | :toddler         | "a little sock, full of sprinkles"     | "A sock full of sprinkles!"
 }
 
+// The word that a reader knows each thing by.
+spec fn word_for(item: Item) -> Str {
+  match item {
+    :paw_print => "paw print"
+    :collar => "name tag"
+    else => item.name
+  }
+}
+
+// Each thing is described as itself, and never as another.
+claim every item: Item {
+  every other: Item { item.phrase.contains(word_for(other)) == (other == item) }
+}
+
 type MinorItem = Item where it != :plate
 
 const traces_of_dog: List<MinorItem> = [:paw_print, :collar]
