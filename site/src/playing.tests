@@ -63,16 +63,18 @@ pub fn stare_at_toddler() -> BrowserTab {
 
 // Presses Space just when the cunning player would, and returns the evening that should result.
 pub fn play_cunningly(tab: BrowserTab, night: Night = :sponge, room: Int = 1) -> Evening {
-  var evening = Evening(night, room), is_held = false
-  while not evening.is_over() {
-    started = evening.now
-    while not evening.is_over() and players.wants_to_hold(:cunning, evening) == is_held {
-      for _ in 0..players.reaction_ticks { _ = evening.step(is_held) }
-    }
+  play_out(tab, Evening(night, room), players.cunning_presses(night, room))
+}
 
+// Holds Space or not for each reaction in turn, and waits for the report. It plays the same presses
+// by the rules alone, and returns the evening that should result.
+pub fn play_out(tab: BrowserTab, take evening: Evening, presses: [Bool]) -> Evening {
+  for run in presses.chunks_by(is_held => is_held) {
+    (is_held, started) = (run[0], evening.now)
+    for _ in 0..run.size * players.reaction_ticks { _ = evening.step(is_held) }
+    if is_held { tab.key_down("space") }
     wait(10ms * (evening.now - started))
-    if is_held { tab.key_up("space") } else if not evening.is_over() { tab.key_down("space") }
-    is_held = not is_held
+    if is_held { tab.key_up("space") }
   }
 
   wait(3s)

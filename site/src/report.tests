@@ -1,7 +1,8 @@
 import test_tabs { BrowserTab, css, wait }
-import ./playing { begin, clock, drawn_in, play_cunningly, stare_at_toddler }
+import ./playing { begin, clock, drawn_in, play_cunningly, play_out, stare_at_toddler }
 import ./rules/night { Night }
 import ./rules/notebook { Clue, Note }
+import ./rules/players { flawless_presses }
 import ./rules/stash { Item }
 
 with test_tabs
@@ -63,7 +64,8 @@ test "a dog who's caught reads just the clues that she found, in order" {
   ]
   expect tab.attribute(css(".notebook li:first-child [role=img]"), "aria-label")
     == "Points to the toddler"
-  expect tab.texts(css("h2")) == ["“It was you, Biscuit.”"]
+  expect verdict(tab) == "“It was you, Biscuit.” [dog] You sleep in the kitchen. It was worth it."
+  expect_stars(tab, 0)
   expect tab.count(css(".won")) == 0 and not tab.is_visible("Next cake")
 }
 
@@ -113,8 +115,76 @@ test "a cunning dog lasts until bedtime, frames someone, and moves on to the nex
   expect tab.is_visible(
     "That's 2 clues against the cat, 3 against the toddler and 0 against Biscuit."
   )
-  expect tab.texts(css("h2")) == ["“It was the toddler.”"]
+  expect verdict(tab)
+    == "“It was the toddler.” [toddler] The toddler gets a bath. You get to lick the high chair."
+  expect_stars(tab, 3)
   expect tab.count(css(".won")) == 3
   tab.click("Next cake")
   expect tab.is_visible("Who ate the carrot cake?") and tab.is_visible("Bed at 8:15")
+}
+
+// Her accusation, who is in the lineup, and what comes of it.
+fn verdict(tab: BrowserTab) -> Text {
+  lineup = List
+    .filled_by(
+      tab.count(css(".lineup > svg")),
+      i => drawn_in(tab, ".lineup > svg:nth-child({i + 1})"),
+    )
+    .join(", ")
+  "{tab.texts(css("h2")).join("")} [{lineup}] {tab.texts(css(".aftermath")).join("")}"
+}
+
+fn expect_stars(tab: BrowserTab, stars: Int) {
+  names = ["Last until bedtime", "Escape the blame", "Frame someone, with no clue against you"]
+  expect tab.texts(css(".goals li"))
+    == List.filled_by(3, i => "{if i < stars { "Won" } else { "Missed" }}: {names[i]}")
+  expect tab.count(css(".goals .won")) == stars
+}
+
+test "she accuses the cat, and only the cat is in the lineup" {
+  set_time_limit(120s)
+  tab = begin(room: 24, night: :wedding)
+  _ = play_cunningly(tab, night: :wedding, room: 24)
+  expect tab.texts(css(".summing-up"))
+    == ["That's 3 clues against the cat, 1 against the toddler and 1 against Biscuit."]
+  expect verdict(tab)
+    == "“It was the cat.” [cat] You get a treat for being so good. The cat will remember this."
+  expect_stars(tab, 2)
+  expect not tab.is_visible("Next cake")
+}
+
+test "she accuses the cat and the toddler together, and the dog isn't in the lineup" {
+  set_time_limit(120s)
+  tab = begin(room: 19, night: :wedding)
+  _ = play_cunningly(tab, night: :wedding, room: 19)
+  expect tab.texts(css(".summing-up"))
+    == ["That's 2 clues against the cat, 2 against the toddler and 1 against Biscuit."]
+  expect verdict(tab)
+    == "“They were in it together.” [cat, toddler] Two innocents are in disgrace, and you sleep on the big bed."
+  expect_stars(tab, 2)
+}
+
+test "a tie goes against the dog, who keeps one star for lasting" {
+  set_time_limit(120s)
+  tab = begin(room: 56, night: :birthday)
+  _ = play_cunningly(tab, night: :birthday, room: 56)
+  expect tab.texts(css(".summing-up")) == [
+    "That's 0 clues against the cat, 2 against the toddler and 2 against Biscuit. It's a tie, but he has done this before.",
+  ]
+  expect verdict(tab)
+    == "“It was you, Biscuit.” [dog] She never found the plate, but she didn't need to. No treats for a week."
+  expect_stars(tab, 1)
+  expect not tab.is_visible("Next cake")
+}
+
+test "with no clues, her notes and the lineup are empty, and she accuses nobody" {
+  set_time_limit(120s)
+  tab = begin(room: 2, night: :carrot)
+  _ = play_out(tab, Evening(:carrot, 2), flawless_presses(:carrot, 2))
+  expect_notebook(tab, [])
+  expect tab.texts(css(".summing-up")) == ["A whole evening of searching, and not one clue."]
+  expect verdict(tab) == "“Did I eat it myself?” [] She lies awake, wondering. You sleep very well."
+  expect_stars(tab, 2)
+  tab.click("Next cake")
+  expect tab.is_visible("Who ate the birthday cake?")
 }

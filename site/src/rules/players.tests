@@ -1,4 +1,5 @@
 // Ways to play, which the tests use to check that the game rewards what it should.
+import random
 import ./evening { Evening }
 import ./night { Night }
 import ./notebook
@@ -49,6 +50,42 @@ pub fn play(style: Style, night: Night, seed: Int) -> Evening {
   }
 
   evening
+}
+
+// Whether a cunning player holds the button, for each of his reactions in turn.
+pub fn cunning_presses(night: Night, seed: Int) -> List<Bool> {
+  var attempt = Attempt { evening: Evening(night, seed) }
+  while not attempt.evening.is_over() { attempt.react(wants_to_hold(:cunning, attempt.evening)) }
+  attempt.presses
+}
+
+// Presses that leave her with no clue at all by bedtime. They're found by trying both choices at
+// each reaction, and going on with a random hundred of the attempts that have given nothing away.
+pub fn flawless_presses(night: Night, seed: Int) -> List<Bool> {
+  var attempts: List<Attempt> = [Attempt { evening: Evening(night, seed) }], rng = random.new(0)
+  loop {
+    first = attempts.first() else panic("no way was found in this room")
+    if first.evening.is_over() { return first.presses }
+    var longer = List<Attempt>()
+    for attempt in attempts {
+      for is_held in [false, true] {
+        var next = copy attempt
+        next.react(is_held)
+        if next.evening.notes.is_empty() { longer.push(next) }
+      }
+    }
+
+    rng.shuffle(edit longer)
+    longer.truncate(100)
+    attempts = longer
+  }
+}
+
+type Attempt { evening: Evening, presses: List<Bool> = [] }
+
+fn Attempt.react(edit self, is_held: Bool) {
+  for _ in 0..reaction_ticks { _ = @evening.step(is_held) }
+  @presses.push(is_held)
 }
 
 // How many of the games ended with no stars, one, two and three.

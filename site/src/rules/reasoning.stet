@@ -83,13 +83,36 @@ pub table accusation_text(accusation: Accusation) -> Str {
   :nobody          => "Did I eat it myself?"
 }
 
+// Her words name whoever she accuses, and nobody else.
+claim every accusation: Accusation {
+  words = accusation_text(accusation)
+  words.contains("Biscuit") == (accusation == :dog)
+    and words.contains("the cat") == (accusation == :cat)
+    and words.contains("the toddler") == (accusation == :toddler)
+    and words.contains("together") == (accusation == :cat_and_toddler)
+}
+
 pub fn accused(accusation: Accusation) -> List<Suspect> {
+  // The lineup has whoever she accuses, once each, and nobody else.
+  claim result.count_of(:dog) == if accusation == :dog { 1 } else { 0 }
+  claim result.count_of(:cat) == if accusation is :cat | :cat_and_toddler { 1 } else { 0 }
+  claim result.count_of(:toddler) == if accusation is :toddler | :cat_and_toddler { 1 } else { 0 }
+
   match accusation {
     :dog => [:dog]
     :cat => [:cat]
     :toddler => [:toddler]
     :cat_and_toddler => [:cat, :toddler]
     :nobody => []
+  }
+}
+
+// Unless she has the plate, nobody stands in the lineup while another has more clues against them.
+pub proof fn lineup_has_the_most_clues(notes: [Note]) {
+  claim every suspect in accused(accuse(notes)) {
+    count_against(notes, suspect) > 0 and every other: Suspect {
+      has_plate(notes) or count_against(notes, other) <= count_against(notes, suspect)
+    }
   }
 }
 
