@@ -2,7 +2,11 @@
 import ./board { Board }
 import ./game
 import ./report { Report }
+import ./rules/evening { Evening }
 import ./title { Title }
+
+// Nothing on the page moves an evening on, except by the function that passes on the button.
+claim never uses Evening.step except [game.step_evening]
 
 view Page() {
   <main class="dark" on.keydown={key_down(event)} on.keyup={key_up(event)}>

@@ -1,5 +1,10 @@
-import test_tabs { css, open_tab, wait }
+import random
+import test_tabs { BrowserTab, css, open_tab, wait }
 import ./playing { begin, clock, first_cake, gaze_x, hold_button, owner_x, x_in }
+import ./rules/evening { Evening }
+import ./rules/night { Night }
+import ./rules/notebook
+import ./rules/room { Place }
 
 with test_tabs
 
@@ -62,6 +67,87 @@ test "a finger holds the button" {
   expect tab.is_visible("Staring")
   tab.finger_up()
   expect tab.is_visible("Hold to stare")
+}
+
+// Fails unless the eyes stay still from the press to the release, and then move.
+fn expect_freezes(tab: BrowserTab, press: fn(), release: fn()) {
+  press()
+  frozen_at = gaze_x(tab)
+  wait(300ms)
+  expect gaze_x(tab) == frozen_at
+  release()
+  wait(200ms)
+  expect gaze_x(tab) > frozen_at
+}
+
+test "on every cake, Space, Enter and the mouse each freeze the eyes" {
+  set_time_limit(120s)
+  for night in Night.all {
+    tab = begin(night: night)
+    expect_freezes(tab, () => tab.key_down("enter"), () => tab.key_up("enter"))
+    expect_freezes(tab, () => tab.key_down("space"), () => tab.key_up("space"))
+    tab.point_at(css(".stage"), 50, 50)
+    expect_freezes(tab, () => tab.pointer_down(), () => tab.pointer_up())
+    tab.close()
+  }
+}
+
+test "a touch that the browser takes over lets go of the button" {
+  set_time_limit(120s)
+  tab = test_tabs.open_blank_tab()
+  tab.add_touch_screen()
+  tab.visit("/?room=1")
+  tab.tap("Wedding cake, 0 of 3 stars")
+  tab.tap("Act natural")
+  expect_freezes(tab, () => tab.finger_down(hold_button, 20, 20), () => tab.cancel_touch())
+}
+
+// The board shows this evening: where they both are, whether she's looking, and what she suspects.
+fn expect_board(tab: BrowserTab, evening: Evening) {
+  owner = evening.owner
+  expect gaze_x(tab) == F64(evening.gaze.position) / 10.0
+  expect owner_x(tab) == F64(owner.position) / 10.0
+  warning = match owner.attention {
+    :busy => "Her back is turned"
+    :turning => "She's turning round…"
+    :looking => "She's watching you"
+  }
+
+  expect tab.texts(css(".warning-light")) == [warning]
+  expect tab.texts(css("[aria-current=true] b")) == [owner.goal().label]
+  for place in Place.all {
+    expect tab.attribute(css(".place-{place.name} .bar"), "aria-valuenow")
+      == "{owner.mind.lead(place).suspicion()}"
+  }
+
+  expect tab.attribute(css(".case .bar"), "aria-valuenow") == "{owner.mind.doubt}"
+  expect tab.texts(css(".count"))
+    == [
+      notebook.count_against(evening.notes, :cat),
+      notebook.count_against(evening.notes, :toddler),
+      notebook.count_against(evening.notes, :dog),
+    ].map(count => "{count}")
+}
+
+test "on every cake, the board keeps in step with the rules while Space is pressed at random" {
+  set_time_limit(120s)
+  var rng = random.new(1)
+  for night in Night.all {
+    room_number = rng.below(1_000_000)
+    tab = begin(room: room_number, night: night)
+    var evening = Evening(night, room_number), is_held = false
+    while not evening.is_over() {
+      expect_board(tab, evening)
+      is_held = not is_held
+      if is_held { tab.key_down("space") } else { tab.key_up("space") }
+      ticks = 10 * rng.between(1, 20)
+      for _ in 0..ticks { _ = evening.step(is_held) }
+      wait(10ms * ticks)
+    }
+
+    expect clock(tab) == clock_time(evening.now) and tab.count(css(".warning-light")) == 0
+    tab.close()
+  }
 }
 
 test "pausing stops the clock, and carrying on doesn't make up the time" {

@@ -3,7 +3,7 @@ import router
 import ./records
 import ./rules/cues { cue_for }
 import ./rules/diary { Diary }
-import ./rules/evening { Evening }
+import ./rules/evening { Evening, after_step }
 import ./rules/night { Night }
 import ./rules/notebook { stars_for }
 import ./sound
@@ -30,6 +30,8 @@ pub live is_held = @pressers.size > 0
 fn new_seed() -> Int { router.query("room")?.to_int() else Random.below(1_000_000) }
 
 pub fn set_up(night: Night) {
+  claim @evening.night == night and @evening.now == 0
+
   @evening = Evening(night, new_seed())
   @diary = Diary(@evening)
   @phase = :briefing
@@ -52,14 +54,30 @@ fn stop(phase: Phase) {
 }
 
 pub fn press(presser: Presser) {
+  claim @pressers.has(presser) == (@phase == :playing or old @pressers.has(presser))
+
   if @phase == :playing { @pressers.add(presser) }
 }
 
-pub fn release(presser: Presser) { @pressers.swap_remove(presser) }
+pub fn release(presser: Presser) {
+  claim not @pressers.has(presser)
+  claim every other in old @pressers { other == presser or @pressers.has(other) }
+
+  @pressers.swap_remove(presser)
+}
+
+fn step_evening() {
+  // On every cake, the rules are told that the button is held just when something is pressing it.
+  claim @evening == after_step(old @evening, old @pressers.size > 0)
+
+  _ = @evening.step(@is_held)
+}
 
 fn tick() {
+  claim step_evening.calls.size == 1
+
   attention_before = @evening.owner.attention
-  _ = @evening.step(@is_held)
+  step_evening()
   @diary.record(@evening)
   if cue_for(@evening, attention_before) is some(cue) { sound.play(cue) }
 }

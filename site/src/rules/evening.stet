@@ -6,7 +6,7 @@ import ./night { Night }
 import ./notebook { Clue, Note, has_plate, stars_for }
 import ./owner { Finding, Owner, owner_after_step }
 import ./room { Place }
-import ./stash { Stash }
+import ./stash { Stash, example_stash }
 
 pub type Evening {
   pub readonly night: Night,
@@ -30,7 +30,7 @@ pub type Evening {
   }
 
   // There's one note for each place that she has searched, and none for any other.
-  claim every place: Place {
+  claim every place in Place.all {
     @notes.count(note => note.clue.is_from(place)) == if @owner.has_searched(place) { 1 } else { 0 }
   }
 
@@ -150,6 +150,8 @@ pub proof fn a_star_means_he_lasted(evening: Evening) {
   require evening.is_over()
   claim (stars_for(evening.notes) >= 1)
     == (evening.now == evening.night.bedtime and not evening.is_caught())
+
+  caught_means_plate_was_found(evening)
 }
 
 // The mind that she'd have if the deal were thrown away unseen.
@@ -164,7 +166,13 @@ fn gaze_after_step(take gaze: Gaze, is_held: Bool, speed: Speed, evidence: Place
   gaze
 }
 
-fn after_step(take evening: Evening, is_held: Bool) -> Evening {
+pub fn after_step(take evening: Evening, is_held: Bool) -> Evening {
   _ = evening.step(is_held)
   evening
+}
+
+// A claim about the page's vars needs an example, to show that there's such a thing as an evening.
+pub spec fn example_evening() -> Evening {
+  owner = Owner(Mind([400; room.place_count]), Place.cat.middle)
+  Evening { night: :sponge, stash: example_stash(), gaze: Gaze(:toddler), owner }
 }

@@ -40,7 +40,7 @@ const traces_of_dog: List<MinorItem> = [:paw_print, :collar]
 
 // Every place hides one thing, and the plate is hidden at the place called `evidence`.
 pub type Stash { items: [Item; room.place_count], pub readonly evidence: Place }
-  claim every place: Place { (@items[Int(place)] == :plate) == (place == @evidence) }
+  claim every place in Place.all { (@items[Int(place)] == :plate) == (place == @evidence) }
 
 pub fn Stash.item_at(self, place: Place) -> Item {
   claim (result == :plate) == (place == @evidence)
@@ -73,4 +73,8 @@ pub fn Stash.deal(edit rng: Rng, traces: Size) -> Stash {
   }
 
   Stash { items, evidence }
+}
+
+pub spec fn example_stash() -> Stash {
+  Stash { items: [:plate, :fur, :hands, :spoon, :ribbon, :whiskers, :sock], evidence: :curtains }
 }
