@@ -1,12 +1,18 @@
 // Who Ate the Cake: a one-button game about a guilty dog's wandering eyes.
 import ./board { Board }
 import ./game
+import ./records
 import ./report { Report }
 import ./rules/evening { Evening }
+import ./sound
 import ./title { Title }
 
 // Nothing on the page moves an evening on, except by the function that passes on the button.
 claim never uses Evening.step except [game.step_evening]
+
+// Stars are only saved for the evening that's being played, once it's over.
+claim before records.record(evening) { evening == game.evening and evening.is_over() }
+claim never uses Storage.set except [records.record, sound.toggle]
 
 view Page() {
   <main class="dark" on.keydown={key_down(event)} on.keyup={key_up(event)}>

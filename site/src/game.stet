@@ -5,7 +5,6 @@ import ./rules/cues { cue_for }
 import ./rules/diary { Diary }
 import ./rules/evening { Evening, after_step }
 import ./rules/night { Night }
-import ./rules/notebook { stars_for }
 import ./sound
 
 const tick_ms = 10.0
@@ -97,7 +96,7 @@ task run_clock {
   }
 
   stop(:over)
-  records.record(@evening.night, stars_for(@evening.notes))
+  records.record(@evening)
 }
 
 task move_on_to_report {

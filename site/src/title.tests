@@ -1,5 +1,7 @@
 import test_tabs { BrowserTab, css, open_tab, wait }
-import ./playing { begin, play_cunningly }
+import ./playing { begin, play_cunningly, play_out }
+import ./rules/evening { Evening }
+import ./rules/players
 
 with test_tabs
 
@@ -28,6 +30,46 @@ test "stars outlast a reload, and a worse game doesn't take them away" {
   expect tab.has_text(css("h1"), "Caught")
   tab.click("All cakes")
   expect stars_shown(tab) == [3, 0, 0, 0]
+}
+
+test "each game's stars are saved under its own cake, and leave the others alone" {
+  set_time_limit(120s)
+  games = [
+    (Night.wedding, 24, [0, 0, 0, 2]),
+    (:birthday, 56, [0, 0, 1, 2]),
+    (:sponge, 4, [3, 0, 1, 2]),
+  ]
+  for (night, room, stars) in games {
+    tab = begin(room: room, night: night)
+    _ = play_cunningly(tab, night: night, room: room)
+    tab.reload()
+    expect stars_shown(tab) == stars
+    tab.close()
+  }
+}
+
+test "a better game raises the stars, and keeps what another tab saved while it was played" {
+  set_time_limit(120s)
+  tab = begin(room: 2, night: :carrot)
+  tab.store(
+    :local,
+    "who-ate-the-cake",
+    `{"stars_by_night":{"carrot":1,"wedding":3}}`,
+    is_heard: false,
+  )
+  _ = play_out(tab, Evening(:carrot, 2), players.flawless_presses(:carrot, 2))
+  tab.reload()
+  expect stars_shown(tab) == [0, 2, 0, 3]
+  expect tab.is_visible("Carrot cake, 2 of 3 stars")
+}
+
+test "a worse game doesn't replace the stars that another tab saved while it was played" {
+  set_time_limit(120s)
+  tab = begin(room: 56, night: :birthday)
+  tab.store(:local, "who-ate-the-cake", `{"stars_by_night":{"birthday":3}}`, is_heard: false)
+  _ = play_cunningly(tab, night: :birthday, room: 56)
+  tab.reload()
+  expect stars_shown(tab) == [0, 0, 3, 0]
 }
 
 test "a game that's given up wins nothing, and its clock stops" {
