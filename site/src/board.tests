@@ -19,6 +19,27 @@ test "nothing moves until the player is ready" {
     == ["The plate is hidden by the plant. Keep her away from it until 8:10."]
 }
 
+test "on every cake, the briefing and the cards say where the plate really is" {
+  for night in Night.all {
+    tab = open_tab("/?room={Int(night) + 2}")
+    tab.click("{night.cake}, 0 of 3 stars")
+    stash = Evening(night, Int(night) + 2).stash
+    expect tab.texts(css(".briefing b")) == ["the {stash.evidence.name}"]
+    for place in Place.all {
+      label = match stash.item_at(place) {
+        :plate => "The plate!"
+        :paw_print | :collar => "Blames you"
+        :whiskers | :fur | :ribbon => "Blames cat"
+        :hands | :spoon | :sock => "Blames toddler"
+      }
+
+      expect tab.texts(css(".place-{place.name} small")) == [label]
+    }
+
+    tab.close()
+  }
+}
+
 test "the eyes drift, Space freezes them, and they go on when it's let go" {
   tab = begin()
   wait(400ms)

@@ -1,5 +1,5 @@
 import test_tabs { css, wait }
-import ./playing { stare_at_toddler }
+import ./playing { begin, drawn_in, play_cunningly, stare_at_toddler }
 
 // The evening is worked out in playing.tests. A tick is at 80 + 900 * tick / 7000 across, and a
 // position is 182 * position / 11,900 down.
@@ -31,4 +31,25 @@ test "a second game's chart has nothing from the first" with test_tabs {
   tab.key_down("space")
   wait(44s)
   expect tab.count(css("polyline.glance")) == 7
+}
+
+// On this night a tick is at 80 + tick / 10 across.
+test "the longest night's chart runs to its own bedtime, with a pin for each clue" with test_tabs {
+  set_time_limit(120s)
+  tab = begin(room: 24, night: :wedding)
+  evening = play_cunningly(tab, night: :wedding, room: 24)
+  expect tab.texts(css(".time")).join(" ") == "7:00 7:10 7:20 7:30 7:40 7:50 8:00 8:10 8:20 8:30"
+  route = tab.attribute(css("polyline.route"), "points") else ""
+  expect route.cut_last(' ').1?.starts_with("980.0,") == true
+
+  // A round of busy, turning and looking takes 490 ticks on average.
+  expect tab.count(css("polyline.glance")) == 18
+
+  expect tab.count(css(".pin")) == 5
+  for i, shown in ["cat", "cat", "cat", "toddler", "dog"] {
+    pin = ".pin:nth-last-child({5 - i})"
+    expect playing.x_in(tab.attribute(css(pin), "transform") else "")
+      == F64(800 + evening.notes[i].tick) / 10.0
+    expect drawn_in(tab, pin) == shown
+  }
 }

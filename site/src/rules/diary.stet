@@ -20,6 +20,9 @@ pub fn Diary.new(evening: Evening) -> Diary {
 
 // Call this once after each tick.
 pub fn Diary.record(edit self, evening: Evening) {
+  // The chart never says that she saw him looking while her back was turned.
+  claim if evening.owner.attention != :looking { @glances == old @glances }
+
   if evening.now % ticks_per_sample != 0 and not evening.is_over() { return }
   @route.push(Sample { tick: evening.now, position: evening.owner.position })
 

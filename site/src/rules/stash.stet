@@ -34,6 +34,13 @@ claim every item: Item {
   every other: Item { item.phrase.contains(word_for(other)) == (other == item) }
 }
 
+// Nor does she cry out about one thing when she has found another.
+claim every item: Item {
+  every other: Item {
+    other == item or not item.outcry.lower_ascii().contains(word_for(other))
+  }
+}
+
 type MinorItem = Item where it != :plate
 
 const traces_of_dog: List<MinorItem> = [:paw_print, :collar]
