@@ -1,5 +1,5 @@
 // Who Ate the Cake: a one-button game about a guilty dog's wandering eyes.
-import ./board { Board }
+import ./board { Board, ignore_repeat }
 import ./game
 import ./records
 import ./report { Report }
@@ -25,8 +25,7 @@ view Page() {
 }
 
 fn key_down(event: KeyEvent) {
-  // A key that's still down when the game stops mustn't press whichever button comes up.
-  if event.repeat and event.key is " " | "Enter" | "Escape" { event.prevent_default() }
+  ignore_repeat(event)
   if game.phase != :playing or event.repeat { return }
   match event.key {
     " " => game.press(:key(" "))

@@ -90,8 +90,14 @@ view Briefing() {
   </section>
 }
 
+// A key that's still down when the game stops mustn't press whichever button comes up.
+pub fn ignore_repeat(event: KeyEvent) {
+  if event.repeat and event.key is " " | "Enter" | "Escape" { event.prevent_default() }
+}
+
 view Paused() {
-  <dialog.Dialog aria-label="Paused" on.close={game.play()}>
+  // A keydown never leaves a dialog, so the page's own handler doesn't hear it.
+  <dialog.Dialog aria-label="Paused" on.close={game.play()} on.keydown={ignore_repeat(event)}>
     <h2>"Paused"</h2>
     <p>"Nobody move."</p>
     <footer class="row">

@@ -194,6 +194,41 @@ test "leaving the tab in mid-stare pauses the game and lets go of the button" {
   expect tab.is_visible("Hold to stare")
 }
 
+test "a key that's kept down doesn't pause the game again, or carry it on" {
+  tab = begin()
+  tab.key_down("escape")
+  tab.key_repeat("escape")
+  expect tab.is_visible("Nobody move.")
+  tab.click("Carry on")
+  tab.key_repeat("escape")
+  expect not tab.is_visible("Nobody move.")
+}
+
+test "a key that's holding the eyes when the game is paused doesn't carry it on" {
+  for key in ["enter", "space"] {
+    tab = begin()
+    tab.key_down(key)
+    tab.click("Pause")
+    tab.key_repeat(key)
+    tab.key_up(key)
+    expect tab.is_visible("Nobody move.")
+
+    // A fresh press does.
+    tab.press(key)
+    expect tab.is_visible("Hold to stare") and not tab.is_visible("Nobody move.")
+    tab.close()
+  }
+}
+
+test "Escape pauses the game, and a second press carries it on" {
+  tab = begin()
+  tab.press("escape")
+  expect tab.is_visible("Nobody move.")
+  tab.press("escape")
+  wait(1500ms)
+  expect clock(tab) == "7:01"
+}
+
 test "she warns before she looks, and stands still while she does" {
   // In this room she comes in by the armchair, walks to it, and is searching when she turns.
   tab = begin()
