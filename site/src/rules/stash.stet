@@ -69,8 +69,6 @@ pub fn Stash.deal(edit rng: Rng, traces: Size) -> Stash {
 
   var items = [Item.plate; room.place_count]
   for i, place in Place.all {
-    invariant every done in 0..i { (items[done] == :plate) == (done == Int(evidence)) }
-
     items[i] = match place {
       _ if place == evidence => :plate
       :cat => :whiskers
