@@ -202,6 +202,9 @@ pub fn a_stare_draws_her(edit mind: Mind, place: Place, from: Position) -> Bool 
 pub proof fn avoiding_draws_her(mind: Mind, place: Place, from: Position) {
   require not mind.lead(place).is_searched and mind.lead(place).ticks_ignored >= 1300
   require every other: Place { mind.lead(other).hunch <= mind.lead(place).hunch + 50 }
-  require every other: Place { other == place or mind.lead(other).ticks_ignored <= 450 }
+  require every other: Place {
+    other == place or mind.lead(other).is_searched or mind.lead(other).ticks_ignored <= 450
+  }
+
   claim mind.prime_place(from) == place
 }
