@@ -37,3 +37,22 @@ test "the dog is warned when she sees him stare at the plate" {
   for _ in 0..310 { _ = evening.step(evening.glimpse().sight == :place(:plant)) }
   expect advice(evening) == "Not there! Let go!"
 }
+
+// He stares at anything harmless if he's told to, and waits on her goal if he's to drift past it.
+fn obeys(evening: Evening) -> Bool {
+  goal = evening.owner.goal()
+  sight = evening.glimpse().sight
+  if advice(evening).ends_with("drift past it.") {
+    return sight == :place(goal) and evening.owner.attention != :looking
+  }
+
+  sight is :place(place) and evening.stash.item_at(place).suspect != :dog
+}
+
+test "a dog who does as he's told gets her off a plate that he has been avoiding" {
+  // Left alone, she finds it at tick 4,062.
+  var evening = staring_until(3100)
+  expect evening.owner.goal() == :plant
+  for _ in 0..1000 { _ = evening.step(obeys(evening)) }
+  expect not evening.is_caught()
+}
