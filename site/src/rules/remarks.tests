@@ -1,4 +1,7 @@
+import ./gaze { Glimpse }
+import ./mind { Mind }
 import ./night { Night }
+import ./players { Style, reaction_ticks, wants_to_hold }
 
 // The dog stares at the toddler from the start. The evening is worked out in playing.tests.
 fn staring_until(tick: Int, night: Night = :sponge) -> Evening {
@@ -55,4 +58,50 @@ test "a dog who does as he's told gets her off a plate that he has been avoiding
   expect evening.owner.goal() == :plant
   for _ in 0..1000 { _ = evening.step(obeys(evening)) }
   expect not evening.is_caught()
+}
+
+// Her mind once he has stared at this place for the whole of the look that's beginning.
+fn after_a_stare(evening: Evening, place: Place) -> Mind {
+  var mind = evening.owner.mind
+  for _ in 0..evening.night.tempo.glance {
+    _ = mind.watch(Glimpse { sight: :place(place), pace: :frozen })
+  }
+
+  mind
+}
+
+// Whether, whichever harmless place he stared at, avoidance would keep her goal ahead of it.
+fn is_staring_useless(evening: Evening) -> Bool {
+  (goal, from) = (evening.owner.goal(), evening.owner.position)
+  Place.all.filter(place => not is_dangerous(evening, place)).all(place => {
+    mind = after_a_stare(evening, place)
+    mind.lead(goal).avoiding() > 0 and mind.appeal(place, from) <= mind.appeal(goal, from)
+  })
+}
+
+fn is_dangerous(evening: Evening, place: Place) -> Bool {
+  evening.stash.item_at(place) is :plate | :paw_print | :collar
+    and not evening.notes.any(note => note.clue.is_from(place))
+}
+
+test "he's told to drift past her goal just when avoiding it has made a stare elsewhere useless" (
+  seed: u16,
+  night: Night,
+  style: Style,
+) {
+  set_time_limit(120s)
+  var evening = Evening(night, seed), is_held = false
+  while not evening.is_over() {
+    if evening.now % reaction_ticks == 0 { is_held = wants_to_hold(style, evening) }
+    was_turning = evening.owner.attention == :turning
+    _ = evening.step(is_held)
+    if not was_turning or evening.owner.attention != :looking { continue }
+    words = advice(evening)
+    if words == "Not there! Let go!" { continue }
+    is_in_danger = is_dangerous(evening, evening.owner.goal())
+    is_useless = is_in_danger and is_staring_useless(evening)
+    expect words.ends_with("drift past it.") == is_useless
+    expect (words.ends_with("stare at something else.") or words.ends_with("Lure her away."))
+      == (is_in_danger and not is_useless)
+  }
 }
