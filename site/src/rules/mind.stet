@@ -58,11 +58,11 @@ fn Lead.looked_at(self, interest: Size) -> Lead {
 }
 
 // An old stare fades from her mind while she watches the dog look somewhere else.
-fn Lead.ignored(self) -> Lead {
+fn Lead.ignored(self, ticks: Size = 1) -> Lead {
   Lead {
     ..self,
-    staring: max(@staring - 1, 0),
-    ticks_ignored: min(@ticks_ignored + 1, longest_ignored),
+    staring: max(@staring - ticks, 0),
+    ticks_ignored: min(@ticks_ignored + ticks, longest_ignored),
   }
 }
 
@@ -158,6 +158,25 @@ pub fn Mind.prime_place(self, from: Position) -> Place {
   }
 
   Place.all.max_by(place => @appeal(place, from)) else panic("the room has no places")
+}
+
+// Whether, once she has seen her goal ignored for this much longer, avoidance will have made it
+// appeal to her as much as the hardest stare could make any of the decoys.
+pub fn Mind.will_be_set_on(
+  self,
+  goal: Place,
+  decoys: [Place],
+  from: Position,
+  ticks: Size,
+) -> Bool {
+  var later = self
+  later.leads[Int(goal)] = @lead(goal).ignored(ticks: ticks)
+  for decoy in decoys {
+    later.leads[Int(decoy)] = @lead(decoy).looked_at(most_from_staring)
+  }
+
+  later.lead(goal).avoiding() > 0
+    and decoys.all(decoy => later.appeal(decoy, from) <= later.appeal(goal, from))
 }
 
 // What her suspicion of a place should come to. It's kept apart from the code that it checks.

@@ -47,6 +47,12 @@ pub fn Owner.is_at_goal(self) -> Bool { @position == @goal().stand }
 
 pub fn Owner.has_searched(self, place: Place) -> Bool { @mind.lead(place).is_searched }
 
+// Whether avoidance will keep her goal ahead of any stare at a decoy, when her next look ends.
+pub fn Owner.is_past_luring(self, decoys: [Place], tempo: Tempo) -> Bool {
+  ticks_to_watch = if @attention == :looking { @ticks_left } else { tempo.glance }
+  @mind.will_be_set_on(@goal(), decoys, @position, ticks_to_watch)
+}
+
 pub fn Owner.step(edit self, glimpse: Glimpse, tempo: Tempo) -> Finding? {
   // While she's busy, she's either walking straight to her goal or searching it.
   claim if old @attention == :busy {

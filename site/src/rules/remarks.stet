@@ -61,14 +61,7 @@ pub fn advice(evening: Evening) -> Text {
     return "Not there! Let go!"
   }
 
-  if owner.goal() == plate {
-    return "She's after the plate! Let her see you stare at something else."
-  }
-
-  if would_incriminate(evening, owner.goal()) {
-    return "There's a clue against you at {owner.goal().phrase}. Lure her away."
-  }
-
+  if would_incriminate(evening, owner.goal()) { return how_to_lure_her(evening) }
   if owner.mind.lead(plate).avoiding() > 0 {
     return "You're avoiding {plate.phrase}. Drift past it while she's watching."
   }
@@ -78,6 +71,22 @@ pub fn advice(evening: Evening) -> Text {
   }
 
   "Freeze on something that blames the cat or the toddler, and let her see you stare."
+}
+
+fn how_to_lure_her(evening: Evening) -> Text {
+  goal = evening.owner.goal()
+  is_plate = goal == evening.stash.evidence
+  decoys = Place.all.filter(place => not would_incriminate(evening, place))
+  if evening.owner.is_past_luring(decoys, evening.night.tempo) {
+    target = if is_plate { "the plate" } else { goal.phrase }
+    return "She's after {target} because you avoid it! Let her see you drift past it."
+  }
+
+  if is_plate {
+    return "She's after the plate! Let her see you stare at something else."
+  }
+
+  "There's a clue against you at {goal.phrase}. Lure her away."
 }
 
 fn would_incriminate(evening: Evening, place: Place) -> Bool {

@@ -24,7 +24,9 @@ expect remark(staring_until(5000)) == "The PLATE! Biscuit!"
 expect advice(staring_until(100)).starts_with("Freeze on")
 expect advice(staring_until(1100)).starts_with("You look shifty")
 expect advice(staring_until(1200)).starts_with("You're avoiding the plant")
-expect advice(staring_until(3100)).starts_with("She's after the plate")
+
+expect advice(staring_until(3100))
+  == "She's after the plate because you avoid it! Let her see you drift past it."
 
 test "the dog is warned when she's after one of his traces" {
   var evening = Evening(:carrot, 1)
@@ -39,6 +41,8 @@ test "the dog is warned when she sees him stare at the plate" {
   var evening = Evening(:sponge, 1)
   for _ in 0..310 { _ = evening.step(evening.glimpse().sight == :place(:plant)) }
   expect advice(evening) == "Not there! Let go!"
+  for _ in 0..250 { _ = evening.step(true) }
+  expect advice(evening) == "She's after the plate! Let her see you stare at something else."
 }
 
 // He stares at anything harmless if he's told to, and waits on her goal if he's to drift past it.
