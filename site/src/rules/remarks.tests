@@ -2,6 +2,7 @@ import ./gaze { Glimpse }
 import ./mind { Mind }
 import ./night { Night }
 import ./players { Style, reaction_ticks, wants_to_hold }
+import ./reasoning
 
 // The dog stares at the toddler from the start. The evening is worked out in playing.tests.
 fn staring_until(tick: Int, night: Night = :sponge) -> Evening {
@@ -108,4 +109,16 @@ test "he's told to drift past her goal just when avoiding it has made a stare el
     expect (words.ends_with("stare at something else.") or words.ends_with("Lure her away."))
       == (is_in_danger and not is_useless)
   }
+}
+
+test "if she says that his stare sent her to the sofa, her explanation says so too" {
+  var evening = Evening(:sponge, 1), is_held = false
+  while evening.notes.is_empty() {
+    if evening.now == 673 { expect remark(evening) == "You were staring at the sofa." }
+    if evening.now % reaction_ticks == 0 { is_held = wants_to_hold(:cunning, evening) }
+    _ = evening.step(is_held)
+  }
+
+  expect evening.now == 1302
+  expect reasoning.explanation(evening.notes)[0].lead_up == "Biscuit was staring at the sofa."
 }
