@@ -1,5 +1,5 @@
 import ./gaze { Glimpse }
-import ./mind { Mind }
+import ./mind { Mind, Reason }
 import ./night { Night }
 import ./players { Style, reaction_ticks, wants_to_hold }
 import ./reasoning
@@ -121,4 +121,33 @@ test "if she says that his stare sent her to the sofa, her explanation says so t
 
   expect evening.now == 1302
   expect reasoning.explanation(evening.notes)[0].lead_up == "Biscuit was staring at the sofa."
+}
+
+test "she speaks and writes of a hunch just when his eyes played no part in this trip" (
+  seed: u16,
+  night: Night,
+  style: Style,
+) {
+  set_time_limit(120s)
+  var evening = Evening(night, seed), is_held = false
+  var trip: Place? = none, signs = Set<Reason>()
+  while not evening.is_over() {
+    if evening.owner.attention == :busy {
+      goal = evening.owner.goal()
+      if trip != goal { signs = Set<Reason>() }
+      trip = goal
+      sign = evening.owner.mind.lead(goal).reason()
+      if sign != :hunch { signs.add(sign) }
+      words = remark(evening)
+      if words.starts_with("Maybe") { expect signs.size == 0 }
+      if words.starts_with("You were staring") { expect signs.has(:staring) }
+      if words.starts_with("Why won't you") { expect signs.has(:avoiding) }
+    }
+
+    if evening.now % reaction_ticks == 0 { is_held = wants_to_hold(style, evening) }
+    if evening.step(is_held) is some(:search(_, reason)) {
+      expect if reason == :hunch { signs.size == 0 } else { signs.has(reason) }
+      trip = none
+    }
+  }
 }
