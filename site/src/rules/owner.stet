@@ -16,6 +16,9 @@ pub type Attention = busy | turning | looking
 // What one tick can turn up.
 pub type Finding = shiftiness | search(place: Place, reason: Reason)
 
+// Where she's walking to or searching, and why.
+data Trip { place: Place, reason: Reason }
+
 type Progress = Int where 0 <= it < search_ticks
 type Beat = Int where 0 <= it < 7
 
@@ -28,6 +31,8 @@ pub type Owner {
   // How long it is until her attention changes.
   ticks_left: Ticks = ticks_between_glances[0],
   beat: Beat = 0,
+  // She keeps this only to explain herself, and it has no say in where she goes.
+  trip: Trip? = none,
 }
   // Her back is never turned for long enough to fit in a whole search.
   claim if @attention == :busy { @ticks_left < search_ticks }
@@ -41,6 +46,21 @@ pub fn Owner.goal(self) -> Place {
   }
 
   @mind.prime_place(@position)
+}
+
+// Why she's after her goal. A stare can fade while she's on her way, and a look can clear his
+// avoidance, but that doesn't turn what sent her there into a hunch.
+pub fn Owner.reason(self) -> Reason {
+  spec at_present = @mind.lead(@goal()).reason()
+  claim if at_present != :hunch { result == at_present }
+  claim result == at_present or @trip == Trip { place: @goal(), reason: result }
+  claim if @trip is some(trip) and trip.place == @goal() and trip.reason != :hunch {
+    result != :hunch
+  }
+
+  goal = @goal()
+  reason = @mind.lead(goal).reason()
+  if reason == :hunch and @trip is some(trip) and trip.place == goal { trip.reason } else { reason }
 }
 
 pub fn Owner.is_at_goal(self) -> Bool { @position == @goal().stand }
@@ -73,7 +93,7 @@ pub fn Owner.step(edit self, glimpse: Glimpse, tempo: Tempo) -> Finding? {
   claim (result is some(:search(_, _)))
     == (old @attention == :busy and old @is_at_goal() and old @ticks_searched == search_ticks - 1)
   claim if result is some(:search(place, reason)) {
-    @position == place.stand and reason == old @mind.lead(place).reason() and every other: Place {
+    @position == place.stand and reason == old @reason() and every other: Place {
       old @mind.appeal(other, @position) <= old @mind.appeal(place, @position)
     }
   }
@@ -82,6 +102,14 @@ pub fn Owner.step(edit self, glimpse: Glimpse, tempo: Tempo) -> Finding? {
     is_just_searched = result is some(:search(searched, _)) and searched == place
     @has_searched(place) == (old @has_searched(place) or is_just_searched)
   }
+
+  // She remembers why she's after a place, until she has searched it or set out for another.
+  claim if old @attention != :busy { @trip == old @trip }
+  claim if old @attention == :busy and result is none {
+    @trip == Trip { place: old @goal(), reason: old @reason() }
+  }
+
+  claim if result is some(:search(_, _)) { @trip is none }
 
   // While she's looking, she takes in just what she's shown.
   claim if old @attention == :looking {
@@ -117,6 +145,8 @@ pub fn Owner.step(edit self, glimpse: Glimpse, tempo: Tempo) -> Finding? {
 
 fn Owner.pursue_goal(edit self, tempo: Tempo) -> Finding? {
   goal = @goal()
+  reason = @reason()
+  @trip = Trip { place: goal, reason }
   if @position != goal.stand {
     @position += (goal.stand - @position).clamp(-tempo.walk, tempo.walk)
     @ticks_searched = 0
@@ -128,7 +158,7 @@ fn Owner.pursue_goal(edit self, tempo: Tempo) -> Finding? {
     return none
   }
 
-  reason = @mind.lead(goal).reason()
+  @trip = none
   @ticks_searched = 0
   @mind.rule_out(goal)
   :search(goal, reason)

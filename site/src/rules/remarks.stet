@@ -33,9 +33,8 @@ fn outcry(clue: Clue) -> Text {
 
 fn about_goal(evening: Evening) -> Text {
   goal = evening.owner.goal()
-  lead = evening.owner.mind.lead(goal)
-  if lead.is_searched { return "I'll try {goal.phrase} again." }
-  match lead.reason() {
+  if evening.owner.has_searched(goal) { return "I'll try {goal.phrase} again." }
+  match evening.owner.reason() {
     :hunch => "Maybe {goal.phrase}…"
     :staring => "You were staring at {goal.phrase}."
     :avoiding => "Why won't you look at {goal.phrase}?"
