@@ -89,3 +89,17 @@ test "saved stars that make no sense are ignored" {
   tab.reload()
   expect stars_shown(tab) == [0, 0, 0, 0]
 }
+
+test "stars that couldn't be saved are saved when they're won again" {
+  set_time_limit(120s)
+  tab = begin(room: 4)
+  tab.set_storage_full(true)
+  _ = play_cunningly(tab, room: 4)
+  expect tab.stored(:local, "who-ate-the-cake") is none
+  tab.set_storage_full(false)
+  tab.click("Play again")
+  tab.click("Act natural")
+  _ = play_cunningly(tab, room: 4)
+  tab.reload()
+  expect stars_shown(tab) == [3, 0, 0, 0]
+}
