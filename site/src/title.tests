@@ -103,3 +103,20 @@ test "stars that couldn't be saved are saved when they're won again" {
   tab.reload()
   expect stars_shown(tab) == [3, 0, 0, 0]
 }
+
+fn saved_stars(stars: Int) -> Text { "\{\"stars_by_night\":\{\"birthday\":{stars}}}" }
+
+test "a game's stars are weighed against what's really saved, whatever the page last heard" {
+  set_time_limit(120s)
+  for (heard, really_saved, best) in [(0, 0, 1), (0, 2, 2), (1, 0, 1), (3, 0, 1), (3, 2, 2)] {
+    tab = begin(room: 56, night: :birthday)
+    tab.store(:local, "who-ate-the-cake", saved_stars(heard))
+    tab.store(:local, "who-ate-the-cake", saved_stars(really_saved), is_heard: false)
+
+    // This game wins one star.
+    _ = play_cunningly(tab, night: :birthday, room: 56)
+    expect tab.stored(:local, "who-ate-the-cake") == saved_stars(best)
+    tab.store(:local, "who-ate-the-cake", none)
+    tab.close()
+  }
+}
