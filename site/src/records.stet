@@ -23,6 +23,8 @@ live saved = storage.slot("who-ate-the-cake", Records {})
 pub fn best(night: Night) -> Stars { @saved.value.best(night) }
 
 pub fn record(evening: Evening) {
-  if stars_for(evening.notes) <= best(evening.night) { return }
+  if stars_for(evening.notes) == 0 { return }
+
+  // `best` may show stars that never reached the storage, so it can't say whether to save.
   @saved.change(it => it.add(evening))
 }
