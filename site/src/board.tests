@@ -220,6 +220,30 @@ test "a key that's holding the eyes when the game is paused doesn't carry it on"
   }
 }
 
+// Pauses and carries on between a press and its release, and then lets go during a second pause.
+fn expect_held_through_a_pause(tab: BrowserTab, press: fn(), release: fn()) {
+  press()
+  frozen_at = gaze_x(tab)
+  tab.press("escape")
+  tab.press("escape")
+  wait(500ms)
+  expect gaze_x(tab) == frozen_at
+  tab.press("escape")
+  release()
+  tab.press("escape")
+  wait(200ms)
+  expect gaze_x(tab) > frozen_at
+}
+
+test "a key or the mouse that's held right through a pause still freezes the eyes" {
+  set_time_limit(120s)
+  tab = begin()
+  expect_held_through_a_pause(tab, () => tab.key_down("space"), () => tab.key_up("space"))
+  expect_held_through_a_pause(tab, () => tab.key_down("enter"), () => tab.key_up("enter"))
+  tab.point_at(css(".stage"), 50, 50)
+  expect_held_through_a_pause(tab, () => tab.pointer_down(), () => tab.pointer_up())
+}
+
 test "Escape pauses the game, and a second press carries it on" {
   tab = begin()
   tab.press("escape")
