@@ -244,6 +244,42 @@ test "a key or the mouse that's held right through a pause still freezes the eye
   expect_held_through_a_pause(tab, () => tab.pointer_down(), () => tab.pointer_up())
 }
 
+type Move = space | escape | main_button | start_again | look_away
+
+fn is_waiting(tab: BrowserTab) -> Bool { tab.count(css("dialog, .briefing")) > 0 }
+
+test "whenever the evening is running, the eyes are frozen just if Space is really down" (
+  moves: [Move; 12],
+) {
+  set_time_limit(120s)
+  tab = begin()
+  var is_down = false
+  for move in moves {
+    is_paused = tab.count(css("dialog")) == 1
+    match move {
+      :space => {
+        is_down = not is_down
+        if is_down { tab.key_down("space") } else { tab.key_up("space") }
+      }
+      :escape => tab.press("escape")
+      :main_button => tab.click(if is_waiting(tab) { css("button.primary") } else { "Pause" })
+      :start_again => if is_paused { tab.click("Start again") }
+      :look_away => {
+        tab.hide()
+        tab.show()
+        if is_down { tab.key_up("space") }
+        is_down = false
+      }
+    }
+
+    if not is_waiting(tab) {
+      before = gaze_x(tab)
+      wait(200ms)
+      expect (gaze_x(tab) == before) == is_down
+    }
+  }
+}
+
 test "Escape pauses the game, and a second press carries it on" {
   tab = begin()
   tab.press("escape")
