@@ -1,5 +1,5 @@
 // Who Ate the Cake: a one-button game about a guilty dog's wandering eyes.
-import ./board { Board, ignore_repeat }
+import ./board { Board, hear_key }
 import ./game
 import ./records
 import ./report { Report }
@@ -25,15 +25,10 @@ view Page() {
 }
 
 fn key_down(event: KeyEvent) {
-  ignore_repeat(event)
+  hear_key(event)
   if game.phase != :playing or event.repeat { return }
-  match event.key {
-    " " => game.press(:key(" "))
-    "Escape" => game.pause()
-    else => return
-  }
-
-  event.prevent_default()
+  if event.key == "Escape" { game.pause() }
+  if event.key is " " | "Escape" { event.prevent_default() }
 }
 
 fn key_up(event: KeyEvent) {

@@ -90,14 +90,16 @@ view Briefing() {
   </section>
 }
 
-// A key that's still down when the game stops mustn't press whichever button comes up.
-pub fn ignore_repeat(event: KeyEvent) {
+pub fn hear_key(event: KeyEvent) {
+  if event.key == " " { game.press(:key(" ")) }
+
+  // A key that's still down when the game stops mustn't press whichever button comes up.
   if event.repeat and event.key is " " | "Enter" | "Escape" { event.prevent_default() }
 }
 
 view Paused() {
   // A keydown never leaves a dialog, so the page's own handler doesn't hear it.
-  <dialog.Dialog aria-label="Paused" on.close={game.play()} on.keydown={ignore_repeat(event)}>
+  <dialog.Dialog aria-label="Paused" on.close={game.play()} on.keydown={hear_key(event)}>
     <h2>"Paused"</h2>
     <p>"Nobody move."</p>
     <footer class="row">

@@ -244,6 +244,39 @@ test "a key or the mouse that's held right through a pause still freezes the eye
   expect_held_through_a_pause(tab, () => tab.pointer_down(), () => tab.pointer_up())
 }
 
+test "a key or the mouse that's pressed while the game waits freezes the eyes from its start" {
+  set_time_limit(120s)
+  tab = begin()
+  tab.press("escape")
+  tab.key_down("space")
+  tab.click("Carry on")
+  wait(500ms)
+  expect gaze_x(tab) == 425.0
+  tab.key_up("space")
+  tab.press("escape")
+  tab.click("Start again")
+  tab.point_at(css(".stage"), 50, 50)
+  tab.pointer_down()
+  tab.press_in("Act natural", "enter")
+  wait(1500ms)
+  expect gaze_x(tab) == 425.0 and clock(tab) == "7:01"
+}
+
+test "a pointer that's pressed as the evening ends doesn't stick in the next game" {
+  set_time_limit(120s)
+  tab = playing.stare_at_toddler()
+  wait(41s)
+  tab.key_up("space")
+  tab.point_at(css(".stage"), 50, 50)
+  tab.pointer_down()
+  wait(3s)
+  tab.pointer_up()
+  tab.press_in("Play again", "enter")
+  tab.press("enter")
+  wait(500ms)
+  expect gaze_x(tab) > 425.0
+}
+
 type Move = space | escape | main_button | start_again | look_away
 
 fn is_waiting(tab: BrowserTab) -> Bool { tab.count(css("dialog, .briefing")) > 0 }

@@ -43,19 +43,24 @@ pub fn play() {
   if @phase is :briefing | :paused { @phase = :playing }
 }
 
+// Whatever is pressing the button may still be there when the game carries on.
 pub fn pause() {
-  if @phase == :playing { stop(:paused) }
+  claim @pressers == old @pressers
+
+  if @phase == :playing { @phase = :paused }
 }
 
+// The board is about to go, and with it the handlers that would hear a pointer let go.
 fn stop(phase: Phase) {
   @phase = phase
   @pressers = Set<Presser>()
 }
 
+// A press may begin before the clock runs, but not on a board that's about to go.
 pub fn press(presser: Presser) {
-  claim @pressers.has(presser) == (@phase == :playing or old @pressers.has(presser))
+  claim @pressers.has(presser) == (@phase != :over or old @pressers.has(presser))
 
-  if @phase == :playing { @pressers.add(presser) }
+  if @phase != :over { @pressers.add(presser) }
 }
 
 pub fn release(presser: Presser) {
@@ -106,10 +111,11 @@ task move_on_to_report {
   @phase = :report
 }
 
-// A key that's let go in another window is never reported, so leaving pauses the game.
+// A key that's let go in another window is never reported, so leaving pauses and lets go.
 task pause_when_away {
   loop {
     await Window.wait_for(["blur", "visibilitychange"])
     pause()
+    @pressers = Set<Presser>()
   }
 }
