@@ -281,13 +281,12 @@ type Move = space | escape | main_button | start_again | look_away
 
 fn is_waiting(tab: BrowserTab) -> Bool { tab.count(css("dialog, .briefing")) > 0 }
 
-test "whenever the evening is running, the eyes are frozen just if Space is really down" (
-  moves: [Move; 12],
-) {
+test "whenever the evening is running, the eyes are frozen just if Space is really down" {
   set_time_limit(120s)
   tab = begin()
-  var is_down = false
-  for move in moves {
+  var is_down = false, rng = random.new(1)
+  for _ in 0..600 {
+    move = Move.all[rng.below(Move.all.size)]
     is_paused = tab.count(css("dialog")) == 1
     match move {
       :space => {
