@@ -6,6 +6,10 @@ pub type Cue = turning | good_clue | bad_clue | caught | bedtime
 
 // The sound for the tick that has just been played, given her attention before it.
 pub fn cue_for(evening: Evening, attention_before: Attention) -> Cue? {
+  // Her warning sounds just when she starts to turn, whatever else happens in that tick.
+  claim (result == some(:turning))
+    == (attention_before == :busy and evening.owner.attention == :turning and not evening.is_over())
+
   if evening.is_caught() { return :caught }
   if evening.is_over() { return :bedtime }
   if evening.notes.last() is some(note) and note.tick == evening.now {
