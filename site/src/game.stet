@@ -1,7 +1,7 @@
 // The evening that's being played, the button, and the clock that drives them.
 import router
 import ./records
-import ./rules/cues { cue_for }
+import ./rules/cues { cues_for }
 import ./rules/diary { Diary }
 import ./rules/evening { Evening, after_step }
 import ./rules/night { Night }
@@ -83,7 +83,7 @@ fn tick() {
   attention_before = @evening.owner.attention
   step_evening()
   @diary.record(@evening)
-  if cue_for(@evening, attention_before) is some(cue) { sound.play(cue) }
+  for cue in cues_for(@evening, attention_before) { sound.play(cue) }
 }
 
 task run_clock {

@@ -4,19 +4,21 @@ import ./owner { Attention }
 
 pub type Cue = turning | good_clue | bad_clue | caught | bedtime
 
-// The sound for the tick that has just been played, given her attention before it.
-pub fn cue_for(evening: Evening, attention_before: Attention) -> Cue? {
+// The sounds for the tick that has just been played, given her attention before it.
+pub fn cues_for(evening: Evening, attention_before: Attention) -> List<Cue> {
   // Her warning sounds just when she starts to turn, whatever else happens in that tick.
-  claim (result == some(:turning))
+  claim result.has(:turning)
     == (attention_before == :busy and evening.owner.attention == :turning and not evening.is_over())
 
-  if evening.is_caught() { return :caught }
-  if evening.is_over() { return :bedtime }
+  if evening.is_caught() { return [:caught] }
+  if evening.is_over() { return [:bedtime] }
+  var cues = List<Cue>()
   if evening.notes.last() is some(note) and note.tick == evening.now {
-    return if note.clue.suspect() == :dog { :bad_clue } else { :good_clue }
+    cues.push(if note.clue.suspect() == :dog { :bad_clue } else { :good_clue })
   }
 
-  if attention_before == :busy and evening.owner.attention == :turning { :turning } else { none }
+  if attention_before == :busy and evening.owner.attention == :turning { cues.push(:turning) }
+  cues
 }
 
 // The evening is worked out in playing.tests.
@@ -25,7 +27,7 @@ test "each warning and each clue sounds once" {
   while not evening.is_over() {
     before = evening.owner.attention
     _ = evening.step(true)
-    if cue_for(evening, before) is some(cue) { heard.push(cue.name) }
+    for cue in cues_for(evening, before) { heard.push(cue.name) }
   }
 
   expect heard.join(" ")

@@ -8,5 +8,5 @@ test "her warning sounds even if she finds a clue just as she turns round" {
   }
 
   expect evening.notes.last()?.tick == 3630 and evening.owner.attention == :turning
-  expect cue_for(evening, :busy) == some(:turning)
+  expect cues_for(evening, :busy) == [:good_clue, :turning]
 }
