@@ -345,6 +345,17 @@ test "she speaks her mind, and the dog is told what to do about it" {
     == ["You're avoiding the plant. Drift past it while she's watching."]
 }
 
+test "when she calls bedtime, nobody's face is beside her words, even just after a clue" {
+  set_time_limit(120s)
+  tab = begin(room: 18)
+  tab.key_down("space")
+  wait(69900ms)
+  expect tab.count(css(".speech.outcry > svg")) == 1
+  wait(1s)
+  expect tab.texts(css(".speech")) == ["Right. Bedtime, all of you."]
+  expect tab.count(css(".speech svg")) == 0 and tab.count(css(".outcry")) == 0
+}
+
 test "the game plays with sound, which can be turned off for good without taking Space from the dog" {
   set_time_limit(120s)
   tab = open_tab("/?room=1")
