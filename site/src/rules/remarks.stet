@@ -14,6 +14,9 @@ pub fn fresh_clue(evening: Evening) -> Clue? {
 }
 
 pub fn remark(evening: Evening) -> Text {
+  // The page shows a fresh clue's suspect beside her words, so they have to be about that clue.
+  claim if fresh_clue(evening) is some(clue) { result == outcry(clue) }
+
   if evening.now == 0 { return "Where is the {evening.night.cake.lower_ascii()}?" }
   if evening.is_over() and not evening.is_caught() { return "Right. Bedtime, all of you." }
   if fresh_clue(evening) is some(clue) { return outcry(clue) }
