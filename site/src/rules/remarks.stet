@@ -7,8 +7,9 @@ import ./room { Place }
 // How long she goes on about a new clue.
 const outcry_ticks = 250
 
-// The clue that she has only just written down.
+// The clue that she has only just written down, and is still going on about.
 pub fn fresh_clue(evening: Evening) -> Clue? {
+  if is_bedtime(evening) { return none }
   note = try evening.notes.last()
   if evening.now - note.tick < outcry_ticks { some(note.clue) } else { none }
 }
@@ -18,7 +19,7 @@ pub fn remark(evening: Evening) -> Text {
   claim if fresh_clue(evening) is some(clue) { result == outcry(clue) }
 
   if evening.now == 0 { return "Where is the {evening.night.cake.lower_ascii()}?" }
-  if evening.is_over() and not evening.is_caught() { return "Right. Bedtime, all of you." }
+  if is_bedtime(evening) { return "Right. Bedtime, all of you." }
   if fresh_clue(evening) is some(clue) { return outcry(clue) }
   match evening.owner.attention {
     :busy => about_goal(evening)
@@ -26,6 +27,8 @@ pub fn remark(evening: Evening) -> Text {
     :looking => about_gaze(evening)
   }
 }
+
+fn is_bedtime(evening: Evening) -> Bool { evening.is_over() and not evening.is_caught() }
 
 fn outcry(clue: Clue) -> Text {
   match clue {
