@@ -84,7 +84,7 @@ fn how_to_lure_her(evening: Evening) -> Text {
   decoys = Place.all.filter(place => not would_incriminate(evening, place))
   if evening.owner.is_past_luring(decoys, evening.night.tempo) {
     target = if is_plate { "the plate" } else { goal.phrase }
-    return "She's after {target} because you avoid it! Let her see you drift past it."
+    return "She's after {target}, which you keep avoiding! Let her see you drift past."
   }
 
   if is_plate {

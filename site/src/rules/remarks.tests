@@ -27,7 +27,7 @@ expect advice(staring_until(1100)).starts_with("You look shifty")
 expect advice(staring_until(1200)).starts_with("You're avoiding the plant")
 
 expect advice(staring_until(3100))
-  == "She's after the plate because you avoid it! Let her see you drift past it."
+  == "She's after the plate, which you keep avoiding! Let her see you drift past."
 
 test "the dog is warned when she's after one of his traces" {
   var evening = Evening(:carrot, 1)
@@ -50,7 +50,7 @@ test "the dog is warned when she sees him stare at the plate" {
 fn obeys(evening: Evening) -> Bool {
   goal = evening.owner.goal()
   sight = evening.glimpse().sight
-  if advice(evening).ends_with("drift past it.") {
+  if advice(evening).ends_with("drift past.") {
     return sight == :place(goal) and evening.owner.attention != :looking
   }
 
@@ -105,7 +105,7 @@ test "he's told to drift past her goal just when avoiding it has made a stare el
     if words == "Not there! Let go!" { continue }
     is_in_danger = is_dangerous(evening, evening.owner.goal())
     is_useless = is_in_danger and is_staring_useless(evening)
-    expect words.ends_with("drift past it.") == is_useless
+    expect words.ends_with("drift past.") == is_useless
     expect (words.ends_with("stare at something else.") or words.ends_with("Lure her away."))
       == (is_in_danger and not is_useless)
   }
