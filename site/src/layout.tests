@@ -23,3 +23,20 @@ test "the whole board fits on phones and laptops, with nothing to scroll to" wit
     }
   }
 }
+
+test "on a phone that's held sideways, the heading and the advice stay clear of the room"
+    with test_tabs {
+  set_time_limit(120s)
+  tab = open_tab("/?room=1")
+  tab.click("Birthday cake, 0 of 3 stars")
+  tab.click("Act natural")
+  for width in [568, 740, 932] {
+    for height in 280..=430 by 30 {
+      tab.resize(width, height)
+      for words in [css("h1"), css(".advice")] {
+        expect is_in_window(tab, words, width, height)
+        expect not tab.bounding_box(words).overlaps(tab.bounding_box(css(".table")))
+      }
+    }
+  }
+}
