@@ -89,6 +89,8 @@ h1 { margin: 0 auto 0 0; font-size: 1.4rem; }
 @media (max-height: 32rem) and (orientation: landscape) {
   .board { width: min(100%, (100dvh - 7.4rem) * 2.125); padding: 0.2rem; }
   header { height: 2rem; margin: 0; }
+  /* These have room for one line each, so they may be wider than the room. */
+  header, .under { margin-inline: min(0px, (100% - min(33rem, 96vw)) / 2); }
   h1, .clock b { font-size: 1rem; }
   .clock progress { width: 4rem; }
   .hold { margin: 0.5rem; }

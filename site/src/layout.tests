@@ -33,6 +33,7 @@ test "on a phone that's held sideways, the heading and the advice stay clear of 
   for width in [568, 740, 932] {
     for height in 280..=430 by 30 {
       tab.resize(width, height)
+      expect not tab.overflows_horizontally(css(".case"))
       for words in [css("h1"), css(".advice")] {
         expect is_in_window(tab, words, width, height)
         expect not tab.bounding_box(words).overlaps(tab.bounding_box(css(".table")))

@@ -104,7 +104,7 @@ ol, ul { margin: 0; padding: 0; list-style: none; }
 @media (max-height: 32rem) and (orientation: landscape) {
   .places { margin-bottom: 0.2rem; }
   .places li { --portrait: 1.4rem; padding: 0 0.15rem 0.3rem; }
-  .case { --portrait: 1.2rem; gap: 0; margin: 0.4rem; padding: 0.2rem 0.5rem; }
+  .case { --portrait: 1.2rem; gap: 0; min-width: min-content; margin: 0.4rem; padding: 0.2rem 0.5rem; }
   .case b { font-size: 0.62rem; }
   .case b:last-of-type { display: none; }
   .count { font-size: 0.9rem; }
