@@ -140,6 +140,23 @@ pub proof fn button_is_unseen_behind_her_back(evening: Evening) {
   claim after_step(evening, true).notes == after_step(evening, false).notes
 }
 
+// However the button is pressed, staring is her reason for a place, on her way there or in her
+// notes, only if she has watched him hold his eyes on it.
+pub fn she_saw_any_stare(night: Night, seed: Int, presses: [Bool], place: Place) -> Bool {
+  claim result
+
+  var evening = Evening(night, seed), has_seen_it = false
+  for is_held in presses {
+    is_watching = evening.owner.attention == :looking and not evening.is_over()
+    _ = evening.step(is_held)
+    if is_watching and is_held and evening.glimpse().sight == :place(place) { has_seen_it = true }
+  }
+
+  says_so = evening.owner.goal() == place and evening.owner.reason() == :staring
+  writes_so = evening.notes.any(note => note.clue is :found(_, at, :staring) and at == place)
+  has_seen_it or not (says_so or writes_so)
+}
+
 // The game ends early just when the plate is in her notes.
 pub proof fn caught_means_plate_was_found(evening: Evening) {
   claim evening.is_caught() == has_plate(evening.notes)

@@ -18,6 +18,11 @@ pub fn remark(evening: Evening) -> Text {
   // The page shows a fresh clue's suspect beside her words, so they have to be about that clue.
   claim if fresh_clue(evening) is some(clue) { result == outcry(clue) }
 
+  // She speaks of staring only if that's her reason, and names the place that it's her reason for.
+  claim if result.starts_with("You were staring") {
+    evening.owner.reason() == :staring and result.ends_with(" {evening.owner.goal().phrase}.")
+  }
+
   if evening.now == 0 { return "Where is the {evening.night.cake.lower_ascii()}?" }
   if is_bedtime(evening) { return "Right. Bedtime, all of you." }
   if fresh_clue(evening) is some(clue) { return outcry(clue) }

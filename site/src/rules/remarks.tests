@@ -1,3 +1,4 @@
+import random
 import ./gaze { Glimpse }
 import ./mind { Mind, Reason }
 import ./night { Night }
@@ -149,5 +150,60 @@ test "she speaks and writes of a hunch just when his eyes played no part in this
       expect if reason == :hunch { signs.size == 0 } else { signs.has(reason) }
       trip = none
     }
+  }
+}
+
+// What she should call his looks at her goal. It goes by the button, and by the bars' yellow parts.
+type Witness { stared_at: Set<Place> = Set(), trip: Place? = none, was_a_stare: Bool = false }
+
+// Call this after each tick in which she was watching.
+fn Witness.watch(edit self, evening: Evening, is_held: Bool) {
+  if is_held and evening.glimpse().sight is :place(place) { @stared_at.add(place) }
+}
+
+fn Witness.forget_what_has_faded(edit self, mind: Mind) {
+  for place in Place.all {
+    if mind.lead(place).staring == 0 { @stared_at.swap_remove(place) }
+  }
+}
+
+// Call this before each tick in which she's busy.
+fn Witness.follow(edit self, goal: Place, mind: Mind) {
+  is_from_memory = @trip == goal and mind.lead(goal).reason() == :hunch
+  @was_a_stare = @stared_at.has(goal) or (is_from_memory and @was_a_stare)
+  @trip = goal
+}
+
+test "she calls his looks staring just if she saw a freeze since they last came to nothing" (
+  seed: u16,
+  night: Night,
+) {
+  set_time_limit(120s)
+  var evening = Evening(night, seed), witness = Witness {}, rng = random.new(seed)
+  var is_held = false, next_change = 0
+  while not evening.is_over() {
+    (attention, goal) = (evening.owner.attention, evening.owner.goal())
+    if attention == :busy {
+      witness.follow(goal, evening.owner.mind)
+      words = remark(evening)
+      if words.starts_with("You were staring") or words.starts_with("Your eyes lingered") {
+        opening = if witness.was_a_stare { "You were staring at" } else { "Your eyes lingered on" }
+        expect words == "{opening} the {goal.name}."
+      }
+    }
+
+    // Many of the presses last only a tick or two.
+    if evening.now == next_change {
+      is_held = not is_held
+      next_change += rng.between(1, if is_held { [2, 20, 200][rng.below(3)] } else { 200 })
+    }
+
+    if evening.step(is_held) is some(:search(_, reason)) {
+      if reason is not :hunch | :avoiding { expect (reason == :staring) == witness.was_a_stare }
+      witness.trip = none
+    }
+
+    if attention == :looking { witness.watch(evening, is_held) }
+    witness.forget_what_has_faded(evening.owner.mind)
   }
 }
