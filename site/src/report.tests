@@ -27,6 +27,7 @@ fn sentence_for(clue: Clue) -> Text {
   opening = match reason {
     :hunch => "I had a hunch about"
     :staring => "Biscuit was staring at"
+    :lingering => "Biscuit's eyes lingered on"
     :avoiding => "Biscuit wouldn't look at"
   }
 

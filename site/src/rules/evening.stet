@@ -147,14 +147,20 @@ pub fn she_saw_any_stare(night: Night, seed: Int, presses: [Bool], place: Place)
 
   var evening = Evening(night, seed), has_seen_it = false
   for is_held in presses {
+    invariant has_seen_it or not evening.owner.recalls_stare_at(place)
+    invariant has_seen_it or not has_noted_stare_at(evening.notes, place)
+
     is_watching = evening.owner.attention == :looking and not evening.is_over()
     _ = evening.step(is_held)
     if is_watching and is_held and evening.glimpse().sight == :place(place) { has_seen_it = true }
   }
 
   says_so = evening.owner.goal() == place and evening.owner.reason() == :staring
-  writes_so = evening.notes.any(note => note.clue is :found(_, at, :staring) and at == place)
-  has_seen_it or not (says_so or writes_so)
+  has_seen_it or not (says_so or has_noted_stare_at(evening.notes, place))
+}
+
+fn has_noted_stare_at(notes: [Note], place: Place) -> Bool {
+  notes.any(note => note.clue is :found(_, at, :staring) and at == place)
 }
 
 // The game ends early just when the plate is in her notes.

@@ -21,15 +21,18 @@ type Staring = Int where 0 <= it <= most_from_staring
 type Ignored = Int where 0 <= it <= longest_ignored
 
 // The main reason that she suspects a place.
-pub type Reason = hunch | staring | avoiding
+pub type Reason = hunch | staring | lingering | avoiding
 
 // All that she holds against one place.
 pub data Lead {
   hunch: Hunch,
+  // What his looks at it have added, whether his eyes were frozen or only slow.
   staring: Staring = 0,
+  // Whether she has seen them frozen on it since that last stood at nothing.
+  has_seen_freeze: Bool = false,
   ticks_ignored: Ignored = 0,
   is_searched: Bool = false,
-}
+} where staring > 0 or not has_seen_freeze
 
 // Once she has searched a place, she doesn't care that the dog ignores it.
 pub fn Lead.avoiding(self) -> Int {
@@ -40,17 +43,19 @@ pub fn Lead.suspicion(self) -> Int { @hunch + @staring + @avoiding() }
 
 pub fn Lead.reason(self) -> Reason {
   // She never gives a reason that she didn't see.
-  claim if result == :staring { @staring > 0 }
+  claim if result == :staring { @staring > 0 and @has_seen_freeze }
+  claim if result == :lingering { @staring > 0 and not @has_seen_freeze }
   claim if result == :avoiding { @ticks_ignored > ticks_before_avoiding_shows }
 
   // The reason that she gives is the stronger one, and she owns up to any long stare or avoidance.
-  claim if result == :staring { @staring >= @avoiding() }
+  claim if result is :staring | :lingering { @staring >= @avoiding() }
   claim if result == :avoiding { not @is_searched and @avoiding() > @staring }
   claim if result == :hunch { @staring < 100 and @avoiding() < 100 }
 
   worth_mentioning = 100
   if max(@staring, @avoiding()) < worth_mentioning { return :hunch }
-  if @staring >= @avoiding() { :staring } else { :avoiding }
+  if @staring < @avoiding() { return :avoiding }
+  if @has_seen_freeze { :staring } else { :lingering }
 }
 
 fn Lead.looked_at(self, interest: Size) -> Lead {
@@ -62,12 +67,15 @@ fn Lead.ignored(self, ticks: Size = 1) -> Lead {
   Lead {
     ..self,
     staring: max(@staring - ticks, 0),
+    has_seen_freeze: @has_seen_freeze and @staring > ticks,
     ticks_ignored: min(@ticks_ignored + ticks, longest_ignored),
   }
 }
 
 fn Lead.after_seeing(self, place: Place, glimpse: Glimpse) -> Lead {
-  if glimpse.sight == :place(place) { @looked_at(glimpse.pace.interest) } else { @ignored() }
+  if glimpse.sight != :place(place) { return @ignored() }
+  has_seen_freeze = @has_seen_freeze or glimpse.pace == :frozen
+  Lead { ..@looked_at(glimpse.pace.interest), has_seen_freeze }
 }
 
 pub type Mind { leads: [Lead; room.place_count], pub readonly doubt: Doubt = 0 }
@@ -98,6 +106,13 @@ pub fn Mind.watch(edit self, glimpse: Glimpse) -> Bool {
       after.staring == max(before.staring - 1, 0)
         and after.ticks_ignored == min(before.ticks_ignored + 1, longest_ignored)
     }
+  }
+
+  // One tick of frozen eyes is a stare, which she keeps in mind until his looks come to nothing.
+  claim every place: Place {
+    is_frozen_on_it = glimpse == Glimpse { sight: :place(place), pace: :frozen }
+    @lead(place).has_seen_freeze
+      == (@lead(place).staring > 0 and (is_frozen_on_it or old @lead(place).has_seen_freeze))
   }
 
   // Watching leaves her hunches alone, and is no substitute for a search.
@@ -204,7 +219,7 @@ pub fn a_stare_draws_her(edit mind: Mind, place: Place, from: Position) -> Bool 
       hunch = at_first.lead(other).hunch
       mind.lead(other)
         == if other == place {
-          Lead { hunch, staring: ticks * 5 }
+          Lead { hunch, staring: ticks * 5, has_seen_freeze: ticks > 0 }
         } else {
           Lead { hunch, ticks_ignored: ticks }
         }

@@ -48,19 +48,37 @@ pub fn Owner.goal(self) -> Place {
   @mind.prime_place(@position)
 }
 
-// Why she's after her goal. A stare can fade while she's on her way, and a look can clear his
-// avoidance, but that doesn't turn what sent her there into a hunch.
+// Why she's after her goal. A stare or lingering can fade while she's on her way, and a look can
+// clear his avoidance, but that doesn't turn what sent her there into a hunch.
 pub fn Owner.reason(self) -> Reason {
   spec at_present = @mind.lead(@goal()).reason()
+  spec has_seen_freeze = @mind.lead(@goal()).has_seen_freeze
   claim if at_present != :hunch { result == at_present }
-  claim result == at_present or @trip == Trip { place: @goal(), reason: result }
+  claim result == at_present
+    or @trip == Trip { place: @goal(), reason: result }
+    or (result == :staring
+      and has_seen_freeze
+      and @trip == Trip { place: @goal(), reason: :lingering })
   claim if @trip is some(trip) and trip.place == @goal() and trip.reason != :hunch {
     result != :hunch
   }
 
+  // A freeze that she sees on the way makes it a stare, however little it adds.
+  claim if has_seen_freeze { result != :lingering }
+
   goal = @goal()
-  reason = @mind.lead(goal).reason()
-  if reason == :hunch and @trip is some(trip) and trip.place == goal { trip.reason } else { reason }
+  lead = @mind.lead(goal)
+  reason = lead.reason()
+  if reason == :hunch and @trip is some(trip) and trip.place == goal {
+    return if trip.reason == :lingering and lead.has_seen_freeze { :staring } else { trip.reason }
+  }
+
+  reason
+}
+
+// Whether she has in mind a stare at this place, or is on a trip because of one.
+pub spec fn Owner.recalls_stare_at(self, place: Place) -> Bool {
+  @mind.lead(place).has_seen_freeze or @trip == Trip { place, reason: :staring }
 }
 
 pub fn Owner.is_at_goal(self) -> Bool { @position == @goal().stand }

@@ -49,3 +49,29 @@ test "she looks at the dog at least once in every search" (
     }
   }
 }
+
+// Her first look ends with 30 ticks of the eyes on the armchair, and her second is about to begin.
+fn drawn_to_armchair(pace: gaze.Pace) -> Owner {
+  var owner = Owner(Mind([0, 400, 0, 0, 0, 0, 0]), 11_000)
+  _ = run(edit owner, 470, eye_contact)
+  _ = run(edit owner, 30, Glimpse { sight: :place(:armchair), pace })
+  _ = run(edit owner, 380, eye_contact)
+  owner
+}
+
+test "she remembers a stare or lingering through a trip, even once it has faded to nothing" {
+  for (pace, reason) in [(gaze.Pace.frozen, Reason.staring), (:lingering, :lingering)] {
+    var owner = drawn_to_armchair(pace)
+    expect run(edit owner, 200, eye_contact) == [] and owner.mind.lead(:armchair).staring == 0
+    expect run(edit owner, 600, eye_contact) == [:search(:armchair, reason)]
+  }
+}
+
+test "one tick of frozen eyes on the way turns the lingering that she remembers into a stare" {
+  var owner = drawn_to_armchair(:lingering)
+  _ = run(edit owner, 199, eye_contact)
+  expect owner.reason() == :lingering
+  _ = run(edit owner, 1, Glimpse { sight: :place(:armchair), pace: :frozen })
+  expect owner.mind.lead(:armchair).staring == 5 and owner.reason() == :staring
+  expect run(edit owner, 600, eye_contact) == [:search(:armchair, :staring)]
+}

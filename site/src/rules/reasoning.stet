@@ -31,6 +31,7 @@ fn lead_up(clue: Clue) -> Text {
     result.ends_with(" {place.phrase}.") and match reason {
       :hunch => result.starts_with("I had a hunch")
       :staring => result.starts_with("Biscuit was staring")
+      :lingering => result.starts_with("Biscuit's eyes lingered")
       :avoiding => result.starts_with("Biscuit wouldn't look")
     }
   }
@@ -39,6 +40,7 @@ fn lead_up(clue: Clue) -> Text {
     :shiftiness => "I kept looking round at Biscuit."
     :found(_, place, :hunch) => "I had a hunch about {place.phrase}."
     :found(_, place, :staring) => "Biscuit was staring at {place.phrase}."
+    :found(_, place, :lingering) => "Biscuit's eyes lingered on {place.phrase}."
     :found(_, place, :avoiding) => "Biscuit wouldn't look at {place.phrase}."
   }
 }

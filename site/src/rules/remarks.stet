@@ -48,6 +48,7 @@ fn about_goal(evening: Evening) -> Text {
   match evening.owner.reason() {
     :hunch => "Maybe {goal.phrase}…"
     :staring => "You were staring at {goal.phrase}."
+    :lingering => "Your eyes lingered on {goal.phrase}."
     :avoiding => "Why won't you look at {goal.phrase}?"
   }
 }

@@ -137,11 +137,13 @@ test "she speaks and writes of a hunch just when his eyes played no part in this
       goal = evening.owner.goal()
       if trip != goal { signs = Set<Reason>() }
       trip = goal
-      sign = evening.owner.mind.lead(goal).reason()
-      if sign != :hunch { signs.add(sign) }
+      lead = evening.owner.mind.lead(goal)
+      if lead.reason() != :hunch { signs.add(lead.reason()) }
+      if signs.has(:lingering) and lead.has_seen_freeze { signs.add(:staring) }
       words = remark(evening)
       if words.starts_with("Maybe") { expect signs.size == 0 }
       if words.starts_with("You were staring") { expect signs.has(:staring) }
+      if words.starts_with("Your eyes lingered") { expect signs.has(:lingering) }
       if words.starts_with("Why won't you") { expect signs.has(:avoiding) }
     }
 
