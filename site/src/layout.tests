@@ -41,3 +41,20 @@ test "on a phone that's held sideways, the heading and the advice stay clear of 
     }
   }
 }
+
+test "the key fits under the room, beside or below the longest advice" with test_tabs {
+  set_time_limit(120s)
+  tab = open_tab("/?room=1")
+  tab.click(first_cake)
+  expect tab.has_text(css(".advice"), "Freeze on something")
+  for (width, height) in [(320, 568), (360, 640), (390, 844), (740, 1000), (1024, 560)] {
+    tab.resize(width, height)
+    expect not tab.overflows_horizontally(css("html"))
+    table = tab.bounding_box(css(".table"))
+    for words in [css(".legend"), css(".advice")] {
+      box = tab.bounding_box(words)
+      expect is_in_window(tab, words, width, height) and not box.overlaps(table)
+      expect table.x <= box.x and box.x + box.width <= table.x + table.width + 0.5
+    }
+  }
+}

@@ -99,6 +99,8 @@ ol, ul { margin: 0; padding: 0; list-style: none; }
   .places { margin-bottom: 1.2rem; }
   .case { --portrait: 2rem; grid-area: case; width: 100%; margin: 0.5rem 0; background: var(--panel); }
   .tally { justify-content: space-around; }
+  .legend { gap: 0.5rem; font-size: min(0.8rem, 3.6vw); }
+  .legend i { width: 0.6rem; margin-right: 0.25rem; }
 }
 
 @media (max-height: 32rem) and (orientation: landscape) {

@@ -91,7 +91,7 @@ fn percent(part: Int, whole: Int) -> F64 { F64(part * 1000 / whole) / 10.0 }
 pub view Legend() {
   <p class="legend">
     <span><i class="hunch"></i>"Her hunch"</span>
-    <span><i class="staring"></i>"You stared"</span>
+    <span><i class="staring"></i>"You stared or lingered"</span>
     <span><i class="avoiding"></i>"You avoided it"</span>
   </p>
 }

@@ -19,6 +19,12 @@ test "each card says what its place hides" {
   expect tab.texts(css(".in-sight b")) == ["Toddler"]
 }
 
+test "the key says what each part of a bar is for" {
+  tab = begin()
+  expect tab.texts(css(".legend span")) == ["Her hunch", "You stared or lingered", "You avoided it"]
+  expect tab.texts(css(".legend span:has(.staring)")) == ["You stared or lingered"]
+}
+
 test "the bars move only while she watches, and the lens follows her goal" {
   tab = stare_at_toddler()
   wait(2900ms)

@@ -53,7 +53,11 @@ view HowToPlay() {
   <ul class="rules">
     <li>
       <Icon name={icons.hand}/>
-      <p><b>"Your eyes wander. Hold to freeze them."</b> " Use Space, the mouse or a finger."</p>
+      <p>
+        <b>"Your eyes wander. Hold to freeze them."</b>
+        " Use Space, the mouse or a finger."
+        " Your eyes slow down over the plate, and she notices if she's watching."
+      </p>
     </li>
     <li>
       <Icon name={icons.search}/>
