@@ -7,6 +7,8 @@ import ./rules/evening { Evening }
 import ./sound
 import ./title { Title }
 
+with sound.Speaker = sound.Synthesizer {}
+
 // Nothing on the page moves an evening on, except by the function that passes on the button.
 claim never uses Evening.step except [game.step_evening]
 

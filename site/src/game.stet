@@ -1,7 +1,7 @@
 // The evening that's being played, the button, and the clock that drives them.
 import router
 import ./records
-import ./rules/cues { cues_for }
+import ./rules/cues { Cue, cues_for }
 import ./rules/diary { Diary }
 import ./rules/evening { Evening, after_step }
 import ./rules/night { Night }
@@ -80,10 +80,24 @@ fn step_evening() {
 fn tick() {
   claim step_evening.calls.size == 1
 
+  // Her warning is played just when she starts to turn, and no other sound of the tick is left out.
+  spec was_busy = old @evening.owner.attention == :busy
+  spec next = after_step(old @evening, old @pressers.size > 0)
+  claim (sound.play(:turning) called)
+    == (was_busy and next.owner.attention == :turning and not next.is_over())
+  claim after cues_for returned due {
+    every cue in due { sound.play(cue) called }
+  }
+
   attention_before = @evening.owner.attention
   step_evening()
   @diary.record(@evening)
-  for cue in cues_for(@evening, attention_before) { sound.play(cue) }
+  cues = cues_for(@evening, attention_before)
+  for i, cue in cues {
+    invariant every any_cue: Cue { (sound.play(any_cue) called) == cues[..i].has(any_cue) }
+
+    sound.play(cue)
+  }
 }
 
 task run_clock {

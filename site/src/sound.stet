@@ -25,7 +25,21 @@ pub fn switch_on() {
 }
 
 pub fn play(cue: Cue) {
-  if @muted.value { return }
+  if not @muted.value { Speaker.play(cue) }
+}
+
+// It's a port so that a test can hear what the page plays.
+pub port Speaker {
+  play(cue: Cue)
+}
+
+pub data Synthesizer {}
+
+pub Synthesizer is Speaker {
+  fn play(self, cue: Cue) { synthesize(cue) }
+}
+
+fn synthesize(cue: Cue) {
   context = @audio else return
   Tune { pitches, seconds } = tune(cue)
   for i, pitch in pitches {
