@@ -277,6 +277,35 @@ test "a pointer that's pressed as the evening ends doesn't stick in the next gam
   expect gaze_x(tab) > 425.0
 }
 
+test "a mouse that's held until her report shows doesn't stick in the next game" {
+  set_time_limit(120s)
+  tab = begin()
+  tab.point_at(hold_button, 20, 20)
+  tab.pointer_down()
+  expect tab.is_visible("Staring")
+  wait(44s)
+  expect tab.has_text(css("h1"), "Caught at 7:40")
+  tab.pointer_up()
+  tab.click("Play again")
+  tab.click("Act natural")
+  wait(500ms)
+  expect gaze_x(tab) > 425.0 and tab.is_visible("Hold to stare")
+}
+
+test "a mouse that's held while the game is given up doesn't stick in the next one" {
+  set_time_limit(120s)
+  tab = begin()
+  tab.point_at(hold_button, 20, 20)
+  tab.pointer_down()
+  tab.press("escape")
+  tab.press_in(css("dialog button", text: "All cakes"), "enter")
+  tab.pointer_up()
+  tab.click(first_cake)
+  tab.click("Act natural")
+  wait(500ms)
+  expect gaze_x(tab) > 425.0 and tab.is_visible("Hold to stare")
+}
+
 type Move = space | escape | main_button | start_again | look_away
 
 fn is_waiting(tab: BrowserTab) -> Bool { tab.count(css("dialog, .briefing")) > 0 }

@@ -25,6 +25,11 @@ var pressers = Set<Presser>()
 
 pub live is_held = @pressers.size > 0
 
+// Only the board hears a pointer let go, so one that outlasted it would press the button for good.
+tested claim if @phase is :title | :over | :report {
+  every presser in @pressers { presser is :key(_) }
+}
+
 // An address such as /?room=7 deals the same room every time.
 fn new_seed() -> Int { router.query("room")?.to_int() else Random.below(1_000_000) }
 
@@ -52,6 +57,8 @@ pub fn pause() {
 
 // The board is about to go, and with it the handlers that would hear a pointer let go.
 fn stop(phase: Phase) {
+  claim @phase == phase and @pressers.size == 0
+
   @phase = phase
   @pressers = Set<Presser>()
 }
