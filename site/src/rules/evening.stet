@@ -147,6 +147,7 @@ pub fn she_saw_any_stare(night: Night, seed: Int, presses: [Bool], place: Place)
 
   var evening = Evening(night, seed), has_seen_it = false
   for is_held in presses {
+    // Until she has seen it, no stare gets into her mind, and so none gets into her notes.
     invariant has_seen_it or not evening.owner.recalls_stare_at(place)
     invariant has_seen_it or not has_noted_stare_at(evening.notes, place)
 
