@@ -26,9 +26,8 @@ var pressers = Set<Presser>()
 pub live is_held = @pressers.size > 0
 
 // Only the board hears a pointer let go, so one that outlasted it would press the button for good.
-tested claim if @phase is :title | :over | :report {
-  every presser in @pressers { presser is :key(_) }
-}
+tested claim @phase is :briefing | :playing | :paused
+  or @pressers.all(presser => presser is :key(_))
 
 // An address such as /?room=7 deals the same room every time.
 fn new_seed() -> Int { router.query("room")?.to_int() else Random.below(1_000_000) }
