@@ -26,7 +26,7 @@ test "on every cake, the briefing and the cards say where the plate really is" {
     stash = Evening(night, Int(night) + 2).stash
     expect tab.texts(css(".briefing b")) == ["the {stash.evidence.name}"]
     for place in Place.all {
-      label = match stash.item_at(place) {
+      label = match (stash.item_at(place) else panic("the deal fills every place")) {
         :plate => "The plate!"
         :paw_print | :collar => "Blames you"
         :whiskers | :fur | :ribbon => "Blames cat"

@@ -21,7 +21,8 @@ pub view PlaceCards(evening: Evening) {
       is_goal = place == @goal and not evening.is_over()
       <PlaceCard
         place={place}
-        item={evening.stash.item_at(place)}
+        item={item_to_show(evening, place)}
+        status={status_of(evening, place)}
         lead={evening.owner.mind.lead(place)}
         is_in_sight={@sight == :place(place)}
         is_goal={is_goal}
@@ -33,9 +34,25 @@ pub view PlaceCards(evening: Evening) {
   </ol>
 }
 
+type Status = hiding | searched
+
+fn status_of(evening: Evening, place: Place) -> Status {
+  if evening.hidden_at(place) is none { :searched } else { :hiding }
+}
+
+// An empty place keeps a faded picture of the last thing that she took from it.
+fn item_to_show(evening: Evening, place: Place) -> Item {
+  if evening.stash.item_at(place) is some(item) { return item }
+  match evening.notes.last_where(note => note.clue.is_from(place))?.clue {
+    some(:found(item, _, _)) => item
+    else => panic("only a search leaves a place empty")
+  }
+}
+
 view PlaceCard(
   place: Place,
   item: Item,
+  status: Status,
   lead: Lead,
   is_in_sight: Bool,
   is_goal: Bool,
@@ -44,15 +61,18 @@ view PlaceCard(
   <li
     class="place-{place.name}"
     class.plate={item == :plate}
-    class.trace={item.suspect == :dog and not lead.is_searched}
-    class.searched={lead.is_searched}
+    class.trace={item.suspect == :dog and status == :hiding}
+    class.searched={status == :searched}
     class.in-sight={is_in_sight}
     aria-current={is_goal}
   >
     <ItemPicture item={item}/>
     <b>{place.label}</b>
     <small>
-      if lead.is_searched { "Searched" } else { {what_it_hides(item)} }
+      match status {
+        :hiding => "{what_it_hides(item)}"
+        :searched => "Searched"
+      }
     </small>
     <SuspicionBar place={place} lead={lead}/>
     if is_goal {

@@ -36,7 +36,7 @@ fn mood_of(evening: Evening) -> Mood {
   if evening.is_caught() { return :ashamed }
   if evening.is_over() { return :smug }
   if evening.has_eye_contact() { return :pleading }
-  if evening.owner.goal() == evening.stash.evidence { :nervous } else { :shifty }
+  if evening.hidden_at(evening.owner.goal()) == :plate { :nervous } else { :shifty }
 }
 
 fn pose_of(evening: Evening) -> Pose {

@@ -6,7 +6,7 @@ import ./night { Night }
 import ./notebook { Clue, Note, has_plate, stars_for }
 import ./owner { Finding, Owner, owner_after_step }
 import ./room { Place }
-import ./stash { Stash, example_stash }
+import ./stash { Item, Stash, example_stash }
 
 pub type Evening {
   pub readonly night: Night,
@@ -22,16 +22,15 @@ pub type Evening {
   claim every note in @notes { 0 < note.tick <= @now }
   claim every i in 1..@notes.size { @notes[i - 1].tick < @notes[i].tick }
 
-  // Each thing in her notes really was hidden where she says it was, and she has searched there.
+  // She has searched each place that she says she found something at.
   claim every note in @notes {
-    if note.clue is :found(item, place, _) {
-      item == @stash.item_at(place) and @owner.has_searched(place)
-    }
+    if note.clue is :found(_, place, _) { @owner.has_searched(place) }
   }
 
-  // There's one note for each place that she has searched, and none for any other.
+  // There's one note for each place that she has searched, and just those places are empty.
   claim every place in Place.all {
     @notes.count(note => note.clue.is_from(place)) == if @owner.has_searched(place) { 1 } else { 0 }
+      and (@stash.item_at(place) is none) == @owner.has_searched(place)
   }
 
 pub fn Evening.new(night: Night, seed: Int) -> Evening {
@@ -68,7 +67,10 @@ pub fn Evening.has_eye_contact(self) -> Bool {
   @owner.attention == :looking and @glimpse().sight == :owner
 }
 
-pub fn Evening.is_caught(self) -> Bool { @owner.has_searched(@stash.evidence) }
+// What a search of this place would find, if it ended now.
+pub fn Evening.hidden_at(self, place: Place) -> Item? { @stash.item_at(place) }
+
+pub fn Evening.is_caught(self) -> Bool { @notes.any(note => note.clue.is_plate()) }
 
 pub fn Evening.is_over(self) -> Bool {
   // Nothing ends an evening but the plate and bedtime, and each of them does.
@@ -77,11 +79,11 @@ pub fn Evening.is_over(self) -> Bool {
   @is_caught() or @now == @night.bedtime
 }
 
-// Plays one tick, and returns what she turned up in it, even if that's nothing new.
+// Plays one tick, and returns what she turned up in it, even if that's an empty place.
 pub fn Evening.step(edit self, is_held: Bool) -> Finding? {
   claim never panics
   claim if old @is_over() { identical(self, old self) } else { @now == old @now + 1 }
-  claim @stash == old @stash and @night == old @night
+  claim @night == old @night
   claim if not old @is_over() { is_held == (@gaze.position == old @gaze.position) }
   claim if not old @is_over() {
     @gaze == gaze_after_step(old @gaze, is_held, @night.tempo.gaze, @stash.evidence)
@@ -93,18 +95,20 @@ pub fn Evening.step(edit self, is_held: Bool) -> Finding? {
       == owner_after_step(old @owner, @gaze.seen_from(old @owner.position), @night.tempo)
   }
 
-  // A note is only ever added at the end, at the moment that she finds its clue.
-  claim @notes == old @notes or match result {
-    none => false
-    some(finding) => @notes == old @notes + [Note { tick: @now, clue: clue_from(finding, @stash) }]
+  // A note is only ever added at the end, at the moment that she finds its clue. A search finds
+  // whatever is at its place, and one that finds nothing gets no note.
+  claim match result {
+    none => @notes == old @notes
+    some(:shiftiness) => @notes == old @notes + [Note { tick: @now, clue: :shiftiness }]
+    some(:search(place, reason)) => match old @hidden_at(place) {
+      none => @notes == old @notes
+      some(item) => @notes == old @notes + [Note { tick: @now, clue: :found(item, place, reason) }]
+    }
   }
 
-  claim if result == some(:shiftiness) {
-    old @owner.attention == :looking and @notes.size == old @notes.size + 1
-  }
-
+  claim if result == some(:shiftiness) { old @owner.attention == :looking }
   claim if result is some(:search(place, _)) {
-    place == old @owner.goal() and @owner.position == place.stand
+    place == old @owner.goal() and @owner.position == place.stand and @hidden_at(place) is none
   }
 
   if @is_over() { return none }
@@ -112,24 +116,15 @@ pub fn Evening.step(edit self, is_held: Bool) -> Finding? {
   @gaze.step(is_held, @night.tempo.gaze, @stash.evidence)
   glimpse = @gaze.seen_from(@owner.position)
   finding = try @owner.step(glimpse, @night.tempo)
-  is_old_news = finding is :search(place, _) and @notes.any(note => note.clue.is_from(place))
-  if not is_old_news {
-    @notes.push(Note { tick: @now, clue: clue_from(finding, @stash) })
-  }
-
+  if collect_clue(finding, edit @stash) is some(clue) { @notes.push(Note { tick: @now, clue }) }
   finding
 }
 
-fn clue_from(finding: Finding, stash: Stash) -> Clue {
-  // She writes down what happened: the place that she searched, why, and what was there.
-  claim (result == :shiftiness) == (finding == :shiftiness)
-  claim if result is :found(item, place, reason) {
-    finding == :search(place, reason) and item == stash.item_at(place)
-  }
-
+// She takes away whatever a search turns up.
+fn collect_clue(finding: Finding, edit stash: Stash) -> Clue? {
   match finding {
-    :shiftiness => :shiftiness
-    :search(place, reason) => :found(stash.item_at(place), place, reason)
+    :shiftiness => Clue.shiftiness
+    :search(place, reason) => Clue.found(try stash.take_from(place), place, reason)
   }
 }
 

@@ -13,14 +13,15 @@ test "staring at the evidence leads her straight to it" {
   expect evening.notes.map(note => note.clue) == [:found(:plate, :sofa, :staring)]
 }
 
-test "a place that she searches again gives no second clue" {
+test "she takes away what she finds, so a second search of an empty place gives no clue" {
   var evening = evening_with_plate_at(:piano), searches = 0
+  expect evening.hidden_at(:toddler) == :hands
   while searches < 2 and not evening.is_over() {
     is_held = evening.glimpse().sight == :place(:toddler)
     if evening.step(is_held) is some(:search(:toddler, _)) { searches += 1 }
   }
 
-  expect searches == 2
+  expect searches == 2 and evening.hidden_at(:toddler) is none
   expect evening.notes.count(note => note.clue.is_from(:toddler)) == 1
 }
 

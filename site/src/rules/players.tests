@@ -38,9 +38,7 @@ fn is_worth_holding(sight: Sight, evening: Evening) -> Bool {
   sight == :owner
 }
 
-fn is_harmful(place: Place, evening: Evening) -> Bool {
-  evening.stash.item_at(place).suspect == :dog and not evening.owner.has_searched(place)
-}
+fn is_harmful(place: Place, evening: Evening) -> Bool { evening.hidden_at(place)?.suspect == :dog }
 
 pub fn play(style: Style, night: Night, seed: Int) -> Evening {
   var evening = Evening(night, seed), is_held = false

@@ -65,15 +65,16 @@ fn about_gaze(evening: Evening) -> Text {
 // The most pressing thing for the player to do.
 pub fn advice(evening: Evening) -> Text {
   owner = evening.owner
-  plate = evening.stash.evidence
-  if evening.glimpse().sight == :place(plate)
+  if evening.glimpse().sight is :place(place)
+      and evening.hidden_at(place) == :plate
       and evening.gaze.pace == :frozen
       and owner.attention == :looking {
     return "Not there! Let go!"
   }
 
   if would_incriminate(evening, owner.goal()) { return how_to_lure_her(evening) }
-  if owner.mind.lead(plate).avoiding() > 0 {
+  plate = evening.stash.evidence
+  if evening.hidden_at(plate) == :plate and owner.mind.lead(plate).avoiding() > 0 {
     return "You're avoiding {plate.phrase}. Drift past it while she's watching."
   }
 
@@ -86,7 +87,7 @@ pub fn advice(evening: Evening) -> Text {
 
 fn how_to_lure_her(evening: Evening) -> Text {
   goal = evening.owner.goal()
-  is_plate = goal == evening.stash.evidence
+  is_plate = evening.hidden_at(goal) == :plate
   decoys = Place.all.filter(place => not would_incriminate(evening, place))
   if evening.owner.is_past_luring(decoys, evening.night.tempo) {
     target = if is_plate { "the plate" } else { goal.phrase }
@@ -101,5 +102,5 @@ fn how_to_lure_her(evening: Evening) -> Text {
 }
 
 fn would_incriminate(evening: Evening, place: Place) -> Bool {
-  evening.stash.item_at(place).suspect == :dog and not evening.owner.has_searched(place)
+  evening.hidden_at(place)?.suspect == :dog
 }

@@ -55,7 +55,7 @@ fn obeys(evening: Evening) -> Bool {
     return sight == :place(goal) and evening.owner.attention != :looking
   }
 
-  sight is :place(place) and evening.stash.item_at(place).suspect != :dog
+  sight is :place(place) and evening.hidden_at(place)?.suspect != :dog
 }
 
 test "a dog who does as he's told gets her off a plate that he has been avoiding" {
@@ -86,8 +86,7 @@ fn is_staring_useless(evening: Evening) -> Bool {
 }
 
 fn is_dangerous(evening: Evening, place: Place) -> Bool {
-  evening.stash.item_at(place) is :plate | :paw_print | :collar
-    and not evening.notes.any(note => note.clue.is_from(place))
+  evening.hidden_at(place) is some(:plate | :paw_print | :collar)
 }
 
 test "he's told to drift past her goal just when avoiding it has made a stare elsewhere useless" (

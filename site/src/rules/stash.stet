@@ -45,19 +45,28 @@ type MinorItem = Item where it != :plate
 
 const traces_of_dog: List<MinorItem> = [:paw_print, :collar]
 
-// Every place hides one thing, and the plate is hidden at the place called `evidence`.
-pub type Stash { items: [Item; room.place_count], pub readonly evidence: Place }
-  claim every place in Place.all { (@items[Int(place)] == :plate) == (place == @evidence) }
+// A place hides one thing or nothing. `evidence` is where the plate is hidden, or last was.
+pub type Stash { items: [Item?; room.place_count], pub readonly evidence: Place }
+  claim every place in Place.all { @items[Int(place)] != :plate or place == @evidence }
 
-pub fn Stash.item_at(self, place: Place) -> Item {
-  claim (result == :plate) == (place == @evidence)
+pub fn Stash.item_at(self, place: Place) -> Item? {
+  claim if result == :plate { place == @evidence }
 
   @items[Int(place)]
 }
 
+pub fn Stash.take_from(edit self, place: Place) -> Item? {
+  claim result == old @item_at(place) and @item_at(place) is none
+  claim every other: Place { other == place or @item_at(other) == old @item_at(other) }
+  claim @evidence == old @evidence
+
+  @items[Int(place)].take()
+}
+
 // Hides the plate in a piece of furniture, and fills the rest with traces and red herrings.
 pub fn Stash.deal(edit rng: Rng, traces: Size) -> Stash {
-  claim result.evidence is not :cat | :toddler
+  claim result.evidence is not :cat | :toddler and result.item_at(result.evidence) == :plate
+  claim every place: Place { result.item_at(place) is not none }
   claim result.item_at(:cat) == :whiskers and result.item_at(:toddler) == :hands
 
   evidence = room.furniture[rng.below(room.furniture.size)]
@@ -67,7 +76,7 @@ pub fn Stash.deal(edit rng: Rng, traces: Size) -> Stash {
   spare.truncate(room.furniture.size - 1)
   rng.shuffle(edit spare)
 
-  var items = [Item.plate; room.place_count]
+  var items: [Item?; room.place_count] = [none; room.place_count]
   for i, place in Place.all {
     items[i] = match place {
       _ if place == evidence => :plate

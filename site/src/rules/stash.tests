@@ -3,7 +3,7 @@ import ./night { Night }
 test "a deal hides seven different things, with the night's traces" (seed: u32, night: Night) {
   var rng = random.new(seed)
   stash = Stash.deal(edit rng, night.traces)
-  items = Place.all.map(place => stash.item_at(place))
+  items = Place.all.filter_map(place => stash.item_at(place))
   expect Set.of(items).size == 7
   expect items.count(item => item.suspect == :dog) == night.traces + 1
   expect stash.evidence is not :cat | :toddler
