@@ -34,9 +34,10 @@ pub view PlaceCards(evening: Evening) {
   </ol>
 }
 
-type Status = hiding | searched
+type Status = hiding | searched | ready
 
 fn status_of(evening: Evening, place: Place) -> Status {
+  if evening.errand.is_ready_at(place) { return :ready }
   if evening.hidden_at(place) is none { :searched } else { :hiding }
 }
 
@@ -63,6 +64,7 @@ view PlaceCard(
     class.plate={item == :plate}
     class.trace={item.suspect == :dog and status == :hiding}
     class.searched={status == :searched}
+    class.ready={status == :ready}
     class.in-sight={is_in_sight}
     aria-current={is_goal}
   >
@@ -72,6 +74,7 @@ view PlaceCard(
       match status {
         :hiding => "{what_it_hides(item)}"
         :searched => "Searched"
+        :ready => "Ready"
       }
     </small>
     <SuspicionBar place={place} lead={lead}/>

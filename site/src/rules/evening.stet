@@ -1,12 +1,14 @@
 // One whole game, which joins the dog's eyes, the owner and her notebook, a tick at a time.
 import random { Rng }
+import ./errand { Errand }
 import ./gaze { Gaze, Glimpse, Speed }
 import ./mind { Hunch, Mind }
 import ./night { Night }
 import ./notebook { Clue, Note, has_plate, stars_for }
 import ./owner { Finding, Owner, owner_after_step }
-import ./room { Place }
+import ./room { Place, Sight }
 import ./stash { Item, Stash, example_stash }
+import ./wink { Press }
 
 pub type Evening {
   pub readonly night: Night,
@@ -15,6 +17,8 @@ pub type Evening {
   pub readonly owner: Owner,
   pub readonly notes: List<Note> = [],
   pub readonly now: Int = 0,
+  pub readonly errand: Errand = :unasked,
+  press: Press = :up,
 }
   claim 0 <= @now <= @night.bedtime
 
@@ -113,16 +117,23 @@ pub fn Evening.step(edit self, is_held: Bool) -> Finding? {
 
   if @is_over() { return none }
   @now += 1
+  aim = @glimpse().sight
+  has_winked = @press.step(is_held, @owner.attention == :looking)
   @gaze.step(is_held, @night.tempo.gaze, @stash.evidence)
   glimpse = @gaze.seen_from(@owner.position)
-  finding = try @owner.step(glimpse, @night.tempo)
+  finding = @owner.step(glimpse, @night.tempo)
   if collect_clue(finding, edit @stash) is some(clue) { @notes.push(Note { tick: @now, clue }) }
+  if has_winked and not @is_over() { @wink(aim) }
   finding
 }
 
+fn Evening.wink(edit self, aim: Sight) {
+  if aim is :place(place) { @errand.wink_at(place, @night) }
+}
+
 // She takes away whatever a search turns up.
-fn collect_clue(finding: Finding, edit stash: Stash) -> Clue? {
-  match finding {
+fn collect_clue(finding: Finding?, edit stash: Stash) -> Clue? {
+  match try finding {
     :shiftiness => Clue.shiftiness
     :search(place, reason) => Clue.found(try stash.take_from(place), place, reason)
   }

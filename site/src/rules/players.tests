@@ -50,6 +50,16 @@ pub fn play(style: Style, night: Night, seed: Int) -> Evening {
   evening
 }
 
+// Plays this many ticks, and holds the button between each pair of times.
+pub fn play_presses(night: Night, seed: Int, presses: [(Int, Int)], until: Int) -> Evening {
+  var evening = Evening(night, seed)
+  for now in 0..until {
+    _ = evening.step(presses.any(press => press.0 <= now < press.1))
+  }
+
+  evening
+}
+
 // Whether a cunning player holds the button, for each of his reactions in turn.
 pub fn cunning_presses(night: Night, seed: Int) -> List<Bool> {
   var attempt = Attempt { evening: Evening(night, seed) }
