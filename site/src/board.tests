@@ -29,7 +29,7 @@ test "on every cake, the briefing and the cards say where the plate really is" {
       label = match (stash.item_at(place) else panic("the deal fills every place")) {
         :plate => "The plate!"
         :paw_print | :collar => "Blames you"
-        :whiskers | :fur | :ribbon => "Blames cat"
+        :whiskers | :fur | :ribbon | :hairball => "Blames cat"
         :hands | :spoon | :sock => "Blames toddler"
       }
 

@@ -41,6 +41,62 @@ fn Game.heading(self) -> Text {
   @tab.texts(css("h1")).join("").cut_text("Her notes").0.trim()
 }
 
+// Plays on to her report, and returns each line with its time.
+fn Game.her_lines(edit self) -> List<Text> {
+  @play_until(@presses.map(press => press.1).max() else 0)
+  playing.her_lines(@tab)
+}
+
+test "the cat swaps a clue against him for a hairball" {
+  set_time_limit(120s)
+  var game = Game(:carrot, 0, [tap(1700), tap(2300)])
+  game.play_until(2100)
+  expect game.card("cat") == "Ready" and game.card("piano") == "Blames you"
+  game.play_until(2800)
+  expect game.card("cat") == "Away"
+  game.play_until(5000)
+  expect game.card("cat") == "Blames cat" and game.card("piano") == "Blames cat"
+  game.play_until(30_000)
+  expect game.tab.texts(css(".speech")) == ["A hairball! Is that marzipan?"]
+  expect game.her_lines() == [
+    "7:29 Biscuit wouldn't look at the piano. I found a hairball, mostly marzipan.",
+    "7:39 Biscuit's eyes lingered on the plant. I found the cake plate, licked clean.",
+  ]
+}
+
+test "a second search finds what the cat left in an emptied place" {
+  set_time_limit(120s)
+  var game = Game(:carrot, 8, [tap(8500), tap(12_500), (13_800, 15_800)])
+  game.play_until(7000)
+  expect game.card("armchair") == "Searched"
+  game.play_until(16_000)
+  expect game.card("armchair") == "Blames cat"
+  game.play_until(25_000)
+  expect game.card("armchair") == "Searched"
+  expect game.her_lines() == [
+    "7:06 I had a hunch about the armchair. I found a tuft of gray fur, stiff with icing.",
+    "7:24 Biscuit was staring at the armchair. I found a hairball, mostly marzipan.",
+    "7:26 I kept looking round at Biscuit. He would hardly meet my eye.",
+    "7:40 Biscuit's eyes lingered on the piano. I found the cake plate, licked clean.",
+  ]
+}
+
+test "the cat takes over from the toddler, and there's no second errand" {
+  set_time_limit(120s)
+  var game = Game(:wedding, 8, [tap(100), tap(1200), tap(4600), tap(5700), tap(9800)])
+  game.play_until(1000)
+  expect game.card("toddler") == "Ready" and game.card("cat") == "Blames cat"
+  game.play_until(2000)
+  expect game.card("toddler") == "Blames toddler" and game.card("cat") == "Ready"
+  expect game.card("curtains") == "Blames you"
+  expect game.follow_card("toddler") == ["Blames toddler"]
+  expect game.her_lines() == [
+    "7:05 I had a hunch about the armchair. I found a little sock, full of sprinkles.",
+    "7:11 I had a hunch about the curtains. I found a hairball, mostly marzipan.",
+    "7:24 Biscuit's eyes lingered on the piano. I found the cake plate, licked clean.",
+  ]
+}
+
 test "a press that's too long is no wink" {
   for name in ["cat", "piano"] {
     var game = Game(:carrot, 0, [(1700, 2000), tap(2500)])

@@ -45,6 +45,14 @@ pub fn drawn_in(tab: BrowserTab, selector: Str) -> Text {
 
 pub fn clock(tab: BrowserTab) -> Text { tab.texts(css("[role=timer]")).join("") }
 
+// Waits for her report, and returns each line with its time.
+pub fn her_lines(tab: BrowserTab) -> List<Text> {
+  expect test_tabs.becomes_true(75s, () => tab.count(css(".notebook")) == 1)
+  times = tab.texts(css(".notebook time"))
+  lines = tab.texts(css(".notebook li p"))
+  List.filled_by(lines.size, i => "{times[i]} {lines[i]}")
+}
+
 // In room 1 of the first night, the plate is by the plant, and her hunches from left to right are
 // 409, 434, 418, 437, 438, 437 and 424. If the dog stares at the toddler throughout, then by hand:
 //

@@ -1,6 +1,6 @@
 // Whether she calls it staring or lingering, as the player hears it and reads it.
 import test_tabs { BrowserTab, css, wait }
-import ./playing { begin, clock }
+import ./playing { begin, clock, her_lines }
 
 with test_tabs
 
@@ -12,14 +12,6 @@ fn begin_with_a_press(room: Int, from: Duration, until: Duration) -> BrowserTab 
   wait(until - from)
   tab.key_up("space")
   tab
-}
-
-// Waits for her report, and returns each line with its time.
-fn her_lines(tab: BrowserTab) -> List<Text> {
-  expect test_tabs.becomes_true(75s, () => tab.count(css(".notebook")) == 1)
-  times = tab.texts(css(".notebook time"))
-  lines = tab.texts(css(".notebook li p"))
-  List.filled_by(lines.size, i => "{times[i]} {lines[i]}")
 }
 
 const lingered_on_the_plant =

@@ -2,7 +2,7 @@ import test_tabs { BrowserTab, css, wait }
 import ./playing { begin, clock, drawn_in, play_cunningly, play_out, stare_at_toddler }
 import ./rules/night { Night }
 import ./rules/notebook { Clue, Note }
-import ./rules/players { flawless_presses }
+import ./rules/players { cunning_presses, flawless_presses }
 import ./rules/stash { Item }
 
 with test_tabs
@@ -18,6 +18,7 @@ table described(item: Item) -> (Str, Str) {
   :hands     => ("two extremely sticky hands", "toddler")
   :spoon     => ("a very small spoon, recently used", "toddler")
   :sock      => ("a little sock, full of sprinkles", "toddler")
+  :hairball  => ("a hairball, mostly marzipan", "cat")
 }
 
 fn sentence_for(clue: Clue) -> Text {
@@ -72,11 +73,16 @@ test "a dog who's caught reads just the clues that she found, in order" {
 
 test "on every cake, the report lists just the notes that she made" {
   set_time_limit(120s)
-  games = [(Night.sponge, 4), (:carrot, 1), (:birthday, 56), (:wedding, 4), (:wedding, 3)]
+  var games = [(Night.sponge, 4), (:carrot, 1), (:birthday, 56), (:wedding, 4), (:wedding, 3)].map(
+    ((night, room)) => (night, room, cunning_presses(night, room))
+  )
+
+  // These winks send the cat to the curtains.
+  games.push((:wedding, 8, List.filled_by(450, reaction => reaction is 6 | 23)))
   var notes = List<Note>()
-  for (night, room) in games {
+  for (night, room, presses) in games {
     tab = begin(room: room, night: night)
-    evening = play_cunningly(tab, night: night, room: room)
+    evening = play_out(tab, Evening(night, room), presses)
     expect_notebook(tab, evening.notes)
     notes.extend(evening.notes)
     tab.store(:local, "who-ate-the-cake", none)

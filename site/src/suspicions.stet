@@ -34,10 +34,11 @@ pub view PlaceCards(evening: Evening) {
   </ol>
 }
 
-type Status = hiding | searched | ready
+type Status = hiding | searched | ready | away
 
 fn status_of(evening: Evening, place: Place) -> Status {
   if evening.errand.is_ready_at(place) { return :ready }
+  if evening.errand.is_away_from(place) { return :away }
   if evening.hidden_at(place) is none { :searched } else { :hiding }
 }
 
@@ -65,6 +66,7 @@ view PlaceCard(
     class.trace={item.suspect == :dog and status == :hiding}
     class.searched={status == :searched}
     class.ready={status == :ready}
+    class.away={status == :away}
     class.in-sight={is_in_sight}
     aria-current={is_goal}
   >
@@ -75,6 +77,7 @@ view PlaceCard(
         :hiding => "{what_it_hides(item)}"
         :searched => "Searched"
         :ready => "Ready"
+        :away => "Away"
       }
     </small>
     <SuspicionBar place={place} lead={lead}/>

@@ -16,7 +16,7 @@ test "a wink makes a helper ready only on the cakes that it helps with" {
   for night in Night.all {
     for place in Place.all {
       var errand = Errand.unasked
-      errand.wink_at(place, night)
+      errand.wink_at(place, night, Evening(night, 0).stash)
       if errand is :ready(helper) { helps.push("{night.name} {place.name} {helper.name}") }
     }
   }
@@ -70,4 +70,35 @@ test "a wink is wasted if she's in the way when it ends, though not if she was w
   }
 
   expect outcomes.size == 4
+}
+
+// The cat is sent to the piano, which hides a trace of the dog, as tick 241 ends.
+fn sending_the_cat(until: Int) -> Evening {
+  play_presses(:carrot, 0, [(170, 180), (230, 240)], until: until)
+}
+
+test "the cat goes there and back at her walking speed, even while she's looking" {
+  // It's 1,700 mm each way, which takes 66 ticks at 26 mm a tick.
+  expect sending_the_cat(240).errand == :ready(:cat)
+  expect sending_the_cat(241).errand is :away(outing) and outing.position == 9350
+  expect sending_the_cat(301).errand is :away(Outing { position: 10_910, .. })
+  expect sending_the_cat(301).owner.attention == :looking
+  expect sending_the_cat(306).hidden_at(:piano)?.suspect == :dog
+  expect sending_the_cat(307).hidden_at(:piano) == :hairball
+  expect sending_the_cat(372).hidden_at(:cat) is none
+  expect sending_the_cat(373).errand == :done and sending_the_cat(373).hidden_at(:cat) == :whiskers
+}
+
+test "the cat goes to any furniture but the plate's, and otherwise stays ready" {
+  stash = Evening(:carrot, 0).stash
+  expect stash.evidence == :plant
+  for place in Place.all {
+    var errand = Errand.ready(:cat)
+    errand.wink_at(place, :carrot, stash)
+    if place is :curtains | :armchair | :sofa | :piano {
+      expect errand is :away(outing) and outing.target == place
+    } else {
+      expect errand == :ready(:cat)
+    }
+  }
 }

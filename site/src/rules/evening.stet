@@ -31,8 +31,9 @@ pub type Evening {
     if note.clue is :found(_, place, _) { @owner.has_searched(place) }
   }
 
-  // There's one note for each place that she has searched, and just those places are empty.
-  claim every place in Place.all {
+  // Until there's an errand, there's one note for each place that she has searched, and just those
+  // places are empty.
+  claim @errand.has_begun() or every place in Place.all {
     @notes.count(note => note.clue.is_from(place)) == if @owner.has_searched(place) { 1 } else { 0 }
       and (@stash.item_at(place) is none) == @owner.has_searched(place)
   }
@@ -71,8 +72,10 @@ pub fn Evening.has_eye_contact(self) -> Bool {
   @owner.attention == :looking and @glimpse().sight == :owner
 }
 
-// What a search of this place would find, if it ended now.
-pub fn Evening.hidden_at(self, place: Place) -> Item? { @stash.item_at(place) }
+// What a search of this place would find, if it ended now. A helper takes its own clue along.
+pub fn Evening.hidden_at(self, place: Place) -> Item? {
+  if @errand.is_away_from(place) { none } else { @stash.item_at(place) }
+}
 
 pub fn Evening.is_caught(self) -> Bool { @notes.any(note => note.clue.is_plate()) }
 
@@ -120,21 +123,26 @@ pub fn Evening.step(edit self, is_held: Bool) -> Finding? {
   aim = @glimpse().sight
   has_winked = @press.step(is_held, @owner.attention == :looking)
   @gaze.step(is_held, @night.tempo.gaze, @stash.evidence)
+  @errand.step(edit @stash, @night.tempo.walk)
   glimpse = @gaze.seen_from(@owner.position)
   finding = @owner.step(glimpse, @night.tempo)
-  if collect_clue(finding, edit @stash) is some(clue) { @notes.push(Note { tick: @now, clue }) }
+  if collect_clue(finding, edit @stash, @errand) is some(clue) {
+    @notes.push(Note { tick: @now, clue })
+  }
+
   if has_winked and not @is_over() { @wink(aim) }
   finding
 }
 
 fn Evening.wink(edit self, aim: Sight) {
-  if aim is :place(place) { @errand.wink_at(place, @night) }
+  if aim is :place(place) { @errand.wink_at(place, @night, @stash) }
 }
 
 // She takes away whatever a search turns up.
-fn collect_clue(finding: Finding?, edit stash: Stash) -> Clue? {
+fn collect_clue(finding: Finding?, edit stash: Stash, errand: Errand) -> Clue? {
   match try finding {
     :shiftiness => Clue.shiftiness
+    :search(place, _) if errand.is_away_from(place) => none
     :search(place, reason) => Clue.found(try stash.take_from(place), place, reason)
   }
 }

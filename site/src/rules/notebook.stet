@@ -22,7 +22,7 @@ pub fn Clue.is_plate(self) -> Bool { self is :found(:plate, _, _) }
 // The claims go by these two, which share nothing with the code that they check.
 pub spec fn points_to(clue: Clue) -> Suspect {
   match clue {
-    :found(:whiskers | :fur | :ribbon, _, _) => :cat
+    :found(:whiskers | :fur | :ribbon | :hairball, _, _) => :cat
     :found(:hands | :spoon | :sock, _, _) => :toddler
     :found(:plate | :paw_print | :collar, _, _) | :shiftiness => :dog
   }

@@ -69,6 +69,7 @@ pub fn cunning_presses(night: Night, seed: Int) -> List<Bool> {
 
 // Presses that leave her with no clue at all by bedtime. They're found by trying both choices at
 // each reaction, and going on with a random hundred of the attempts that have given nothing away.
+// A short press may be a wink, so any attempt that sends a helper by accident is dropped too.
 pub fn flawless_presses(night: Night, seed: Int) -> List<Bool> {
   var attempts: List<Attempt> = [Attempt { evening: Evening(night, seed) }], rng = random.new(0)
   loop {
@@ -79,7 +80,7 @@ pub fn flawless_presses(night: Night, seed: Int) -> List<Bool> {
       for is_held in [false, true] {
         var next = copy attempt
         next.react(is_held)
-        if next.evening.notes.is_empty() { longer.push(next) }
+        if next.evening.notes.is_empty() and not next.evening.errand.has_begun() { longer.push(next) }
       }
     }
 

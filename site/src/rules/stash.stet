@@ -18,6 +18,7 @@ pub table Item | suspect: Suspect | phrase: Str                            | out
   hands        | :toddler         | "two extremely sticky hands"           | "Why are you so sticky?"
   spoon        | :toddler         | "a very small spoon, recently used"    | "A tiny spoon. Recently used."
   sock         | :toddler         | "a little sock, full of sprinkles"     | "A sock full of sprinkles!"
+  hairball     | :cat             | "a hairball, mostly marzipan"          | "A hairball! Is that marzipan?"
 }
 
 // The word that a reader knows each thing by.
@@ -62,6 +63,9 @@ pub fn Stash.take_from(edit self, place: Place) -> Item? {
 
   @items[Int(place)].take()
 }
+
+// Whatever was hidden there is destroyed.
+pub fn Stash.put(edit self, place: Place, item: Item) { @items[Int(place)] = item }
 
 // Hides the plate in a piece of furniture, and fills the rest with traces and red herrings.
 pub fn Stash.deal(edit rng: Rng, traces: Size) -> Stash {
