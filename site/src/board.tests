@@ -30,7 +30,7 @@ test "on every cake, the briefing and the cards say where the plate really is" {
         :plate => "The plate!"
         :paw_print | :collar => "Blames you"
         :whiskers | :fur | :ribbon | :hairball => "Blames cat"
-        :hands | :spoon | :sock => "Blames toddler"
+        :hands | :spoon | :sock | :bib => "Blames toddler"
       }
 
       expect tab.texts(css(".place-{place.name} small")) == [label]

@@ -81,6 +81,54 @@ test "a second search finds what the cat left in an emptied place" {
   ]
 }
 
+test "the toddler moves the plate to an emptied place, and leaves his bib" {
+  set_time_limit(120s)
+  var game = Game(:birthday, 8, [tap(100), tap(1700), tap(11_100)])
+  game.play_until(11_000)
+  expect game.card("toddler") == "Ready" and game.card("piano") == "The plate!"
+  game.play_until(18_000)
+  expect game.card("toddler") == "Away" and game.card("piano") == "Blames toddler"
+  expect not game.tab.texts(css(".places small")).has("The plate!")
+  game.play_until(23_000)
+  expect game.card("armchair") == "The plate!" and game.card("piano") == "Searched"
+  expect game.tab.texts(css(".speech")) == ["Whose bib is this? It's all icing!"]
+  expect game.her_lines() == [
+    "7:05 I had a hunch about the armchair. I found a little sock, full of sprinkles.",
+    "7:21 Biscuit's eyes lingered on the piano. I found a bib, smeared with icing.",
+    "7:29 I kept looking round at Biscuit. He would hardly meet my eye.",
+    "7:38 Biscuit's eyes lingered on the armchair. I found the cake plate, licked clean.",
+  ]
+}
+
+test "she finds the plate if the toddler sets out too late" {
+  set_time_limit(120s)
+  var game = Game(:birthday, 8, [tap(12_400), tap(17_300)])
+  game.play_until(18_000)
+  expect game.card("toddler") == "Away"
+  expect game.her_lines() == [
+    "7:05 I had a hunch about the armchair. I found a little sock, full of sprinkles.",
+    "7:21 Biscuit's eyes lingered on the piano. I found the cake plate, licked clean.",
+  ]
+}
+
+test "she finds nothing where a helper is away, and finds its clue there later" {
+  set_time_limit(120s)
+  var game = Game(:wedding, 22, [tap(100), tap(9700), (22_000, 24_000)])
+  game.play_until(10_900)
+  expect game.tab.texts(css("[aria-current=true] b")) == ["Toddler"]
+  game.play_until(12_000)
+  expect game.card("toddler") == "Away"
+  expect game.tab.texts(css("[aria-current=true] b")) != ["Toddler"]
+  expect game.tab.texts(css(".count")) == ["0", "0", "1"]
+  game.play_until(25_000)
+  expect game.card("toddler") == "Blames toddler"
+  expect game.her_lines()[..3] == [
+    "7:05 I had a hunch about the armchair. I found his name tag, caked in crumbs.",
+    "7:21 Biscuit's eyes lingered on the piano. I found a bib, smeared with icing.",
+    "7:30 Biscuit was staring at the toddler. I found two extremely sticky hands.",
+  ]
+}
+
 test "the cat takes over from the toddler, and there's no second errand" {
   set_time_limit(120s)
   var game = Game(:wedding, 8, [tap(100), tap(1200), tap(4600), tap(5700), tap(9800)])

@@ -19,6 +19,7 @@ table described(item: Item) -> (Str, Str) {
   :spoon     => ("a very small spoon, recently used", "toddler")
   :sock      => ("a little sock, full of sprinkles", "toddler")
   :hairball  => ("a hairball, mostly marzipan", "cat")
+  :bib       => ("a bib, smeared with icing", "toddler")
 }
 
 fn sentence_for(clue: Clue) -> Text {
@@ -77,8 +78,9 @@ test "on every cake, the report lists just the notes that she made" {
     ((night, room)) => (night, room, cunning_presses(night, room))
   )
 
-  // These winks send the cat to the curtains.
+  // These winks send the cat to the curtains, and the toddler to the armchair.
   games.push((:wedding, 8, List.filled_by(450, reaction => reaction is 6 | 23)))
+  games.push((:birthday, 8, List.filled_by(400, reaction => reaction is 0 | 55)))
   var notes = List<Note>()
   for (night, room, presses) in games {
     tab = begin(room: room, night: night)

@@ -102,3 +102,42 @@ test "the cat goes to any furniture but the plate's, and otherwise stays ready" 
     }
   }
 }
+
+// The toddler is sent as tick 1,121 ends, to take the plate from the piano to the armchair.
+fn sending_the_toddler(until: Int) -> Evening {
+  play_presses(:birthday, 8, [(10, 20), (170, 180), (1110, 1120)], until: until)
+}
+
+test "the toddler fetches the plate at half her speed, hides it, and goes home" {
+  // At 14 mm a tick, 6,800 mm take 486 ticks, 8,500 take 608, and 1,700 take 122.
+  expect sending_the_toddler(1120).errand == :ready(:toddler)
+  expect sending_the_toddler(1606).hidden_at(:piano) == :plate
+  expect sending_the_toddler(1607).hidden_at(:piano) == :bib
+  expect sending_the_toddler(1707).plate_position() == 11_050 - 1400
+  expect Place.all.all(place => sending_the_toddler(2214).hidden_at(place) != :plate)
+  expect sending_the_toddler(2215).hidden_at(:armchair) == :plate
+  expect sending_the_toddler(2336).hidden_at(:toddler) is none
+  expect sending_the_toddler(2337).hidden_at(:toddler) == :hands
+}
+
+test "the eyes slow over the plate in his hands, and no longer where it was" {
+  var evening = sending_the_toddler(1700), slowed_at = Set<Place>()
+  while evening.errand.carried_plate() is some(plate) {
+    is_over_it = (evening.gaze.position - plate).abs() <= 600
+    _ = evening.step(false)
+    expect (evening.gaze.pace == :lingering) == is_over_it
+    if is_over_it { slowed_at.add(room.place_at(evening.gaze.position)) }
+  }
+
+  expect slowed_at.size > 0 and not slowed_at.has(:piano)
+}
+
+test "the toddler goes only to furniture that she has emptied, and otherwise stays ready" {
+  var stash = Evening(:birthday, 8).stash
+  for place in [Place.sofa, :cat, :toddler] { _ = stash.take_from(place) }
+  for place in Place.all {
+    var errand = Errand.ready(:toddler)
+    errand.wink_at(place, :birthday, stash)
+    expect if place == :sofa { errand.has_begun() } else { errand == :ready(:toddler) }
+  }
+}

@@ -6,7 +6,7 @@ import ./mind { Hunch, Mind }
 import ./night { Night }
 import ./notebook { Clue, Note, has_plate, stars_for }
 import ./owner { Finding, Owner, owner_after_step }
-import ./room { Place, Sight }
+import ./room { Place, Position, Sight }
 import ./stash { Item, Stash, example_stash }
 import ./wink { Press }
 
@@ -77,6 +77,10 @@ pub fn Evening.hidden_at(self, place: Place) -> Item? {
   if @errand.is_away_from(place) { none } else { @stash.item_at(place) }
 }
 
+pub fn Evening.plate_position(self) -> Position {
+  @errand.carried_plate() else @stash.evidence.middle
+}
+
 pub fn Evening.is_caught(self) -> Bool { @notes.any(note => note.clue.is_plate()) }
 
 pub fn Evening.is_over(self) -> Bool {
@@ -93,7 +97,7 @@ pub fn Evening.step(edit self, is_held: Bool) -> Finding? {
   claim @night == old @night
   claim if not old @is_over() { is_held == (@gaze.position == old @gaze.position) }
   claim if not old @is_over() {
-    @gaze == gaze_after_step(old @gaze, is_held, @night.tempo.gaze, @stash.evidence)
+    @gaze == gaze_after_step(old @gaze, is_held, @night.tempo.gaze, old @plate_position())
   }
 
   // All that the owner is shown is where the eyes now are and how they're moving.
@@ -122,7 +126,7 @@ pub fn Evening.step(edit self, is_held: Bool) -> Finding? {
   @now += 1
   aim = @glimpse().sight
   has_winked = @press.step(is_held, @owner.attention == :looking)
-  @gaze.step(is_held, @night.tempo.gaze, @stash.evidence)
+  @gaze.step(is_held, @night.tempo.gaze, @plate_position())
   @errand.step(edit @stash, @night.tempo.walk)
   glimpse = @gaze.seen_from(@owner.position)
   finding = @owner.step(glimpse, @night.tempo)
@@ -199,8 +203,8 @@ fn mind_drawn_blind(seed: Int, traces: Size) -> Mind {
   Mind(first_hunches(edit rng))
 }
 
-fn gaze_after_step(take gaze: Gaze, is_held: Bool, speed: Speed, evidence: Place) -> Gaze {
-  gaze.step(is_held, speed, evidence)
+fn gaze_after_step(take gaze: Gaze, is_held: Bool, speed: Speed, plate: Position) -> Gaze {
+  gaze.step(is_held, speed, plate)
   gaze
 }
 

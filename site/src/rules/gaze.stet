@@ -5,7 +5,7 @@ import ./room { Place, Position, Sight, distance }
 pub const leftmost = 400
 pub const rightmost = 11_500
 
-// Guilt slows the eyes while they're this near the evidence.
+// Guilt slows the eyes while they're this near the plate.
 const guilty_reach = 600
 
 // Millimeters in a tick. It's at least 2, so that even guilty eyes keep moving.
@@ -30,7 +30,7 @@ pub type Gaze {
 
 pub fn Gaze.new(start: Place) -> Gaze { Gaze { position: start.middle } }
 
-pub fn Gaze.step(edit self, is_held: Bool, speed: Speed, evidence: Place) {
+pub fn Gaze.step(edit self, is_held: Bool, speed: Speed, plate: Position) {
   // Holding freezes the eyes, and nothing else does.
   claim is_held == (@position == old @position)
   claim is_held == (@pace == :frozen)
@@ -41,9 +41,9 @@ pub fn Gaze.step(edit self, is_held: Bool, speed: Speed, evidence: Place) {
   claim if not is_held { @is_going_right == (@position > old @position) }
   claim if leftmost < old @position < rightmost { @is_going_right == old @is_going_right }
 
-  // They slow down just when they're over the evidence.
+  // They slow down just when they're over the plate.
   claim if not is_held {
-    (@pace == :lingering) == (distance(old @position, evidence.middle) <= guilty_reach)
+    (@pace == :lingering) == (distance(old @position, plate) <= guilty_reach)
   }
 
   claim if not is_held and leftmost < @position < rightmost {
@@ -57,7 +57,7 @@ pub fn Gaze.step(edit self, is_held: Bool, speed: Speed, evidence: Place) {
 
   if @position == rightmost { @is_going_right = false }
   if @position == leftmost { @is_going_right = true }
-  @pace = if distance(@position, evidence.middle) <= guilty_reach { :lingering } else { :drifting }
+  @pace = if distance(@position, plate) <= guilty_reach { :lingering } else { :drifting }
   stride = if @pace == :lingering { speed / 2 } else { speed }
   @position = if @is_going_right {
     min(@position + stride, rightmost)

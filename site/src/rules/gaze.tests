@@ -1,7 +1,7 @@
 test "left alone, the eyes cross every place in order and come back" {
   var gaze = Gaze(:curtains), crossed: List<Place> = [:curtains]
   for _ in 0..780 {
-    gaze.step(false, 30, :sofa)
+    gaze.step(false, 30, Place.sofa.middle)
     place = room.place_at(gaze.position)
     if crossed.last() != place { crossed.push(place) }
   }
@@ -12,15 +12,15 @@ test "left alone, the eyes cross every place in order and come back" {
 
 test "held eyes stay put, and go on the same way when they're let go" {
   var gaze = Gaze(:toddler)
-  for _ in 0..500 { gaze.step(true, 30, :piano) }
+  for _ in 0..500 { gaze.step(true, 30, Place.piano.middle) }
   expect gaze.position == 4250 and gaze.pace == :frozen
-  gaze.step(false, 30, :piano)
+  gaze.step(false, 30, Place.piano.middle)
   expect gaze.position == 4280 and gaze.pace == :drifting
 }
 
 test "the eyes slow to half speed over the evidence" {
   var gaze = Gaze(:sofa)
-  gaze.step(false, 30, :sofa)
+  gaze.step(false, 30, Place.sofa.middle)
   expect gaze.position == 5965 and gaze.pace == :lingering
 }
 

@@ -23,7 +23,7 @@ pub fn Clue.is_plate(self) -> Bool { self is :found(:plate, _, _) }
 pub spec fn points_to(clue: Clue) -> Suspect {
   match clue {
     :found(:whiskers | :fur | :ribbon | :hairball, _, _) => :cat
-    :found(:hands | :spoon | :sock, _, _) => :toddler
+    :found(:hands | :spoon | :sock | :bib, _, _) => :toddler
     :found(:plate | :paw_print | :collar, _, _) | :shiftiness => :dog
   }
 }

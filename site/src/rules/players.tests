@@ -80,7 +80,9 @@ pub fn flawless_presses(night: Night, seed: Int) -> List<Bool> {
       for is_held in [false, true] {
         var next = copy attempt
         next.react(is_held)
-        if next.evening.notes.is_empty() and not next.evening.errand.has_begun() { longer.push(next) }
+        if next.evening.notes.is_empty() and not next.evening.errand.has_begun() {
+          longer.push(next)
+        }
       }
     }
 

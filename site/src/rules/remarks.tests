@@ -208,3 +208,11 @@ test "she calls his looks staring just if she saw a freeze since they last came 
     witness.forget_what_has_faded(evening.owner.mind)
   }
 }
+
+test "the advice follows the plate to a place that she has already searched" {
+  presses: List<(Int, Int)> = [(10, 20), (170, 180), (1110, 1120)]
+  after = [1500, 1800, 3700].map(ticks => players.play_presses(:birthday, 8, presses, until: ticks))
+  expect after.map(evening => evening.owner.goal()) == [:piano, :piano, :armchair]
+  expect after.map(evening => advice(evening).starts_with("She's after the plate"))
+    == [true, false, true]
+}

@@ -19,6 +19,7 @@ pub table Item | suspect: Suspect | phrase: Str                            | out
   spoon        | :toddler         | "a very small spoon, recently used"    | "A tiny spoon. Recently used."
   sock         | :toddler         | "a little sock, full of sprinkles"     | "A sock full of sprinkles!"
   hairball     | :cat             | "a hairball, mostly marzipan"          | "A hairball! Is that marzipan?"
+  bib          | :toddler         | "a bib, smeared with icing"            | "Whose bib is this? It's all icing!"
 }
 
 // The word that a reader knows each thing by.
@@ -65,7 +66,10 @@ pub fn Stash.take_from(edit self, place: Place) -> Item? {
 }
 
 // Whatever was hidden there is destroyed.
-pub fn Stash.put(edit self, place: Place, item: Item) { @items[Int(place)] = item }
+pub fn Stash.put(edit self, place: Place, item: Item) {
+  @items[Int(place)] = item
+  if item == :plate { @evidence = place }
+}
 
 // Hides the plate in a piece of furniture, and fills the rest with traces and red herrings.
 pub fn Stash.deal(edit rng: Rng, traces: Size) -> Stash {
