@@ -7,7 +7,7 @@
   padding: 0.5rem 0.75rem;
 }
 
-.waiting :global(.figure *) { animation-play-state: paused; }
+.waiting :global(.figure *), .waiting :global(.helper *) { animation-play-state: paused; }
 
 header { display: flex; align-items: center; gap: 0.5rem; height: 2.75rem; margin-bottom: 0.4rem; }
 h1 { margin: 0 auto 0 0; font-size: 1.4rem; }

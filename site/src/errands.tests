@@ -171,3 +171,53 @@ test "nobody helps on the sponge cake" {
     game.tab.close()
   }
 }
+
+fn Game.x_of(self, selector: Str) -> F64 {
+  playing.x_in(@tab.attribute(css(selector), "transform") else "")
+}
+
+// How many times the cat and the toddler are each drawn in the room.
+fn Game.faces(self) -> List<Int> {
+  [`ellipse[fill="#aab3c4"]`, `circle[fill="#f4c29c"]`].map(
+    face => @tab.count(css(".stage > svg {face}"))
+  )
+}
+
+test "a wink shuts one eye for a moment, and a longer press doesn't" {
+  var game = Game(:carrot, 0, [tap(500), (1700, 2000)])
+  for (time, open_eyes) in [(600, 2), (700, 1), (1000, 1), (1100, 2), (2100, 2)] {
+    game.play_until(time)
+    expect game.tab.count(css(".stage > svg .pupil")) == open_eyes
+  }
+}
+
+test "the cat leaves her stool, crosses the room and comes back" {
+  var game = Game(:carrot, 0, [tap(1700), tap(2300)])
+  game.play_until(2100)
+  expect game.tab.count(css(".helper")) == 0 and game.tab.count(css(".eager")) == 1
+
+  // She has had 39 ticks, at 26 mm a tick.
+  game.play_until(2800)
+  expect game.tab.attribute(css(".helper"), "transform") == "translate(1036.4 430) scale(1 1)"
+  expect playing.drawn_in(game.tab, ".helper") == "cat" and game.faces() == [1, 1]
+  game.play_until(3400)
+  expect game.tab.attribute(css(".helper"), "transform") == "translate(1019.2 430) scale(-1 1)"
+  game.play_until(5000)
+  expect game.tab.count(css(".helper, .eager")) == 0 and game.faces() == [1, 1]
+}
+
+test "the plate is drawn once: where it began, in the toddler's hands, and where he hides it" {
+  set_time_limit(120s)
+  var game = Game(:birthday, 8, [tap(100), tap(1700), tap(11_100)])
+  hidden_plate = ".stage > svg > g:has(> g > .alarm)"
+  game.play_until(16_000)
+  expect game.tab.count(css(".alarm")) == 1 and game.x_of(hidden_plate) == 1105.0
+
+  // He has carried it for 193 ticks, at 14 mm a tick.
+  game.play_until(18_000)
+  expect game.tab.count(css(".alarm")) == 1 and game.tab.count(css(".helper .alarm")) == 1
+  expect game.x_of(".helper") == 834.8 and game.faces() == [1, 1]
+  expect playing.drawn_in(game.tab, ".helper") == "toddler"
+  game.play_until(23_000)
+  expect game.tab.count(css(".alarm")) == 1 and game.x_of(hidden_plate) == 255.0
+}

@@ -1,4 +1,6 @@
-// The cat and the toddler, who are innocent. Their faces are also used as small portraits.
+// The cat and the toddler, who are innocent of eating it. Their faces are also used as small
+// portraits.
+import ./scenery { PeekingPlate }
 
 pub view CatFace(is_alarmed: Bool = false) {
   <path d="M-25-6l-2-30 20 13zM25-6l2-30-20 13z" fill="#9aa3b5"/>
@@ -27,28 +29,56 @@ pub view CatFace(is_alarmed: Bool = false) {
   />
 }
 
-pub view Cat(is_alarmed: Bool) {
+// Her stool stays behind while she's away.
+pub view Cat(is_alarmed: Bool, is_away: Bool) {
   <path
     d="M-14-84l-20 84M14-84l20 84M-25-36h50"
     stroke="#c89558"
     stroke-width="8"
     stroke-linecap="round"
   />
-  <g transform="translate(22 -104)">
-    <path
-      class="tail"
-      d="M0 0q34 4 26 40q-4 18 10 24"
-      fill="none"
-      stroke="#8b94a8"
-      stroke-width="11"
-      stroke-linecap="round"
-    />
-  </g>
+  if not is_away { <g transform="translate(22 -104)"><CatTail/></g> }
   <rect x="-42" y="-98" width="84" height="18" rx="9" fill="#c9566b"/>
-  <path d="M-28-96c-10-40 6-66 28-66s38 26 28 66z" fill="#9aa3b5"/>
-  <ellipse cy="-126" rx="13" ry="22" fill="#e6e9f0"/>
-  <path d="M-14-99h5M9-99h5" stroke="#e6e9f0" stroke-width="10" stroke-linecap="round"/>
-  <g transform="translate(0 -168)"><CatFace is_alarmed={is_alarmed}/></g>
+  if not is_away {
+    <path d="M-28-96c-10-40 6-66 28-66s38 26 28 66z" fill="#9aa3b5"/>
+    <ellipse cy="-126" rx="13" ry="22" fill="#e6e9f0"/>
+    <path d="M-14-99h5M9-99h5" stroke="#e6e9f0" stroke-width="10" stroke-linecap="round"/>
+    <g transform="translate(0 -168)"><CatFace is_alarmed={is_alarmed}/></g>
+  }
+}
+
+view CatTail() {
+  <path
+    class="tail"
+    d="M0 0q34 4 26 40q-4 18 10 24"
+    fill="none"
+    stroke="#8b94a8"
+    stroke-width="11"
+    stroke-linecap="round"
+  />
+}
+
+// She faces right.
+pub view WalkingCat() {
+  <g transform="translate(-34 -44) rotate(170)"><CatTail/></g>
+  <Legs hips={[-28, -16, 14, 26]} color={"#8b94a8"} width={10}/>
+  <ellipse cy="-38" rx="42" ry="20" fill="#9aa3b5"/>
+  <g transform="translate(38 -58)"><CatFace/></g>
+}
+
+view Legs(hips: [Int], color: Literal, width: Int) {
+  for i, x in hips key i {
+    <g transform="translate({x} -28)">
+      <path
+        class="leg"
+        class.far={i % 2 == 1}
+        d="M0 0v22"
+        stroke={color}
+        stroke-width={width}
+        stroke-linecap="round"
+      />
+    </g>
+  }
 }
 
 pub view ToddlerFace(is_alarmed: Bool = false) {
@@ -70,9 +100,14 @@ pub view ToddlerFace(is_alarmed: Bool = false) {
   }
 }
 
-pub view Toddler(is_alarmed: Bool) {
+// His blocks stay behind while he's away.
+pub view Toddler(is_alarmed: Bool, is_away: Bool) {
   <rect x="-76" y="-20" width="22" height="22" rx="3" fill="#5aa0d8"/>
   <rect x="-73" y="-42" width="22" height="22" rx="3" fill="#e4584f" transform="rotate(6 -62 -31)"/>
+  if not is_away { <SittingToddler is_alarmed={is_alarmed}/> }
+}
+
+view SittingToddler(is_alarmed: Bool) {
   <path d="M-8-12l-24 6M8-12l24 6" stroke="#f6c85f" stroke-width="20" stroke-linecap="round"/>
   <ellipse cx="-40" cy="-9" rx="8" ry="12" fill="#f4c29c"/>
   <ellipse cx="40" cy="-9" rx="8" ry="12" fill="#fbf1dc"/>
@@ -87,4 +122,18 @@ pub view Toddler(is_alarmed: Bool) {
     </g>
   </g>
   <g transform="translate(0 -90)"><ToddlerFace is_alarmed={is_alarmed}/></g>
+}
+
+// He faces right, and holds the plate out in front of him.
+pub view WalkingToddler(has_plate: Bool) {
+  <Legs hips={[-10, 10]} color={"#e8b64a"} width={17}/>
+  <path d="M-23-24c-6-40 6-58 23-58s29 18 23 58z" fill="#f6c85f"/>
+  <path
+    d={if has_plate { "M-12-60l36 8M16-66l34 8" } else { "M-19-66l-14 22M19-66l16 18" }}
+    stroke="#f4c29c"
+    stroke-width="12"
+    stroke-linecap="round"
+  />
+  <g transform="translate(0 -104)"><ToddlerFace/></g>
+  if has_plate { <g transform="translate(66 -70)"><PeekingPlate/></g> }
 }

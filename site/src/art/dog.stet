@@ -4,7 +4,7 @@
 pub type Mood = shifty | pleading | nervous | ashamed | smug
 
 // `look` runs from -1, for the left wall, to 1 for the right.
-pub view DogFace(look: F64, mood: Mood, is_staring: Bool = false) {
+pub view DogFace(look: F64, mood: Mood, is_staring: Bool = false, is_winking: Bool = false) {
   <g class="dog-{mood.name}">
     <path d="M-84-8c0-56 36-76 84-76s84 20 84 76c0 50-34 84-84 84s-84-34-84-84" fill="#e0a458"/>
     <path d="M-9-83h18q2 60 26 92h-70q24-32 26-92" fill="#fdf3e0"/>
@@ -29,7 +29,13 @@ pub view DogFace(look: F64, mood: Mood, is_staring: Bool = false) {
         </g>
       </g>
       <g transform="translate({side * 36} -22)">
-        <Eye look={look} mood={mood} is_staring={is_staring}/>
+        if is_winking and side == 1 {
+          <g class="wink">
+            <ShutEye/><path d="M44-34l5 13 13 5-13 5-5 13-5-13-13-5 13-5z" fill="#fff3c4"/>
+          </g>
+        } else {
+          <Eye look={look} mood={mood} is_staring={is_staring}/>
+        }
       </g>
     }
     <Muzzle is_grinning={mood == :smug}/>
@@ -51,13 +57,7 @@ view Eye(look: F64, mood: Mood, is_staring: Bool) {
   live height = if mood == :ashamed { 9.0 } else { (look.abs() * 0.5 - 0.75) * @reach }
 
   if mood == :smug {
-    <path
-      d="M-19 6q19-24 38 0"
-      fill="none"
-      stroke="#33222b"
-      stroke-width="7"
-      stroke-linecap="round"
-    />
+    <ShutEye/>
   } else {
     <ellipse rx="28" ry="29" fill="#fff" stroke="#7d4524" stroke-width="3"/>
     <g transform="translate({(look * @reach).to_fixed(1)} {@height.to_fixed(1)})">
@@ -72,6 +72,10 @@ view Eye(look: F64, mood: Mood, is_staring: Bool) {
       <path d="M-28 0a28 29 0 0 1 56 0z" fill="#c98c45" stroke="#7d4524" stroke-width="3"/>
     }
   }
+}
+
+view ShutEye() {
+  <path d="M-19 6q19-24 38 0" fill="none" stroke="#33222b" stroke-width="7" stroke-linecap="round"/>
 }
 
 view Muzzle(is_grinning: Bool) {
@@ -105,7 +109,7 @@ view Muzzle(is_grinning: Bool) {
 }
 
 // He lies with his chin between his paws.
-pub view Dog(look: F64, mood: Mood, is_staring: Bool = false) {
+pub view Dog(look: F64, mood: Mood, is_staring: Bool = false, is_winking: Bool = false) {
   <g transform="translate(150 40)">
     <path
       class="tail"
@@ -120,7 +124,7 @@ pub view Dog(look: F64, mood: Mood, is_staring: Bool = false) {
   <path d="M-110 110c-6-90 40-118 130-118s156 20 156 118z" fill="#c98c45"/>
   <path d="M104 6q50 14 62 56q-50 6-62-56" fill="#7d4524"/>
   <g transform="rotate({(look * 4.0).to_fixed(1)} 0 70)">
-    <DogFace look={look} mood={mood} is_staring={is_staring}/>
+    <DogFace look={look} mood={mood} is_staring={is_staring} is_winking={is_winking}/>
   </g>
   for side in [-1, 1] {
     <g transform="translate({side * 78} 78)">

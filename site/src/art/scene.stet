@@ -1,29 +1,65 @@
 // The whole picture of an evening.
+import ../rules/errand { Outing }
 import ../rules/evening { Evening }
 import ../rules/night
 import ../rules/room { Place }
+import ./bystanders { WalkingCat, WalkingToddler }
 import ./dog { Dog, Mood }
 import ./figure { Figure, Pose }
 import ./living_room { LivingRoom }
 import ./scenery { x_of }
 import ./spotlight { Spotlight, dog_x }
 
+const ticks_to_show_a_wink = 40
+
 pub view Scene(evening: Evening) {
   live look = (x_of(evening.gaze.position) - dog_x) / dog_x
+  live is_plate_carried = evening.errand.carried_plate() is not none
 
   <svg viewBox="0 70 1190 560" role="img" aria-label="The living room">
     <LivingRoom
       minutes={night.minutes_since_noon(evening.now)}
       dusk={F64(evening.now / 50 * 50) / F64(evening.night.bedtime)}
       searched={place_being_searched(evening)}
-      evidence={evening.stash.evidence}
+      evidence={if @is_plate_carried { none } else { some(evening.stash.evidence) }}
+      errand={evening.errand}
     />
+    if evening.errand is :away(outing) {
+      <Helper
+        outing={outing}
+        heading={outing.next_stop(evening.stash)}
+        has_plate={@is_plate_carried}
+      />
+    }
     <Searcher evening={evening}/>
     if not evening.is_over() { <Spotlight gaze={evening.gaze}/> }
     <g transform="translate({dog_x} 540)">
-      <Dog look={@look} mood={mood_of(evening)} is_staring={evening.gaze.pace == :frozen}/>
+      <Dog
+        look={@look}
+        mood={mood_of(evening)}
+        is_staring={evening.gaze.pace == :frozen}
+        is_winking={is_winking(evening)}
+      />
     </g>
   </svg>
+}
+
+fn is_winking(evening: Evening) -> Bool {
+  evening.last_wink is some(tick)
+    and evening.now - tick < ticks_to_show_a_wink
+    and not evening.is_over()
+}
+
+view Helper(outing: Outing, heading: Place, has_plate: Bool) {
+  live facing = if heading.middle < outing.position { -1 } else { 1 }
+
+  <g class="helper" transform="translate({x_of(outing.position)} 430) scale({@facing} 1)">
+    <ellipse rx="44" ry="7" fill="#000" opacity="0.18"/>
+    match outing.helper {
+      :cat => <WalkingCat/>
+      :toddler => <WalkingToddler has_plate={has_plate}/>
+    }
+  </g>
 }
 
 fn place_being_searched(evening: Evening) -> Place? {

@@ -18,6 +18,8 @@ pub type Evening {
   pub readonly notes: List<Note> = [],
   pub readonly now: Int = 0,
   pub readonly errand: Errand = :unasked,
+  // The tick of his latest wink, whether or not it did anything.
+  pub readonly last_wink: Int? = none,
   press: Press = :up,
 }
   claim 0 <= @now <= @night.bedtime
@@ -139,6 +141,7 @@ pub fn Evening.step(edit self, is_held: Bool) -> Finding? {
 }
 
 fn Evening.wink(edit self, aim: Sight) {
+  @last_wink = @now
   if aim is :place(place) { @errand.wink_at(place, @night, @stash) }
 }
 
