@@ -221,3 +221,32 @@ test "the plate is drawn once: where it began, in the toddler's hands, and where
   game.play_until(23_000)
   expect game.tab.count(css(".alarm")) == 1 and game.x_of(hidden_plate) == 255.0
 }
+
+test "a helper that she has searched can still be ready, and its picture stays faded" {
+  set_time_limit(120s)
+  var game = Game(:birthday, 1, [(0, 15_400), tap(15_500)])
+  game.play_until(15_400)
+  expect game.card("toddler") == "Searched"
+  game.play_until(15_800)
+  expect game.card("toddler") == "Ready" and game.tab.texts(css(".bare b")) == ["Toddler"]
+}
+
+test "Ready and Away can be read on a phone, and don't move the room" {
+  set_time_limit(120s)
+  for (width, height) in [(320, 568), (390, 844), (740, 360), (1280, 720)] {
+    var game = Game(:carrot, 0, [tap(1700), tap(2300)])
+    game.tab.resize(width, height)
+    stage = game.tab.bounding_box(css(".stage"))
+    for (time, word) in [(2100, "Ready"), (2800, "Away")] {
+      game.play_until(time)
+      card = game.tab.bounding_box(css(".place-cat"))
+      label = game.tab.bounding_box(css(".place-cat small", text: word))
+      expect label.width >= 30.0 and label.height >= 11.0
+      expect card.x <= label.x and label.x + label.width <= card.x + card.width
+      expect not game.tab.overflows_horizontally(css(".place-cat small"))
+      expect game.tab.bounding_box(css(".stage")) == stage
+    }
+
+    game.tab.close()
+  }
+}

@@ -26,7 +26,10 @@ ol, ul { margin: 0; padding: 0; list-style: none; }
 .places .plate { background: #6e2230; }
 .places .plate small { color: #ffe1dd; }
 .places .searched small { color: var(--soft); }
-.places .searched > :global(svg) { opacity: 0.35; filter: grayscale(1); }
+.places .bare > :global(svg) { opacity: 0.35; filter: grayscale(1); }
+.places :is(.ready, .away) small { justify-self: start; padding: 0 0.4em; border-radius: 1em; color: var(--ink); font-weight: 700; }
+.places .ready small { background: var(--safe); }
+.places .away small { background: #9fd8ff; }
 .places .in-sight { border-color: var(--stare); }
 
 /* Her magnifying glass hangs from the card of the place that she's after, and fills as she searches. */
@@ -88,6 +91,9 @@ ol, ul { margin: 0; padding: 0; list-style: none; }
   .places li { --portrait: 1.7rem; grid-template: "picture" "name" "bar" / minmax(0, 1fr); justify-items: center; margin: 0 1px; padding: 0.2rem 0.15rem 0.5rem; }
   .places b { font-size: clamp(0.66rem, 1.7cqw, 0.9rem); font-weight: 600; }
   .places small { position: absolute; width: 1px; height: 1px; overflow: hidden; clip-path: inset(50%); }
+  /* A helper's face says who it is, so "Ready" or "Away" can cover its name. */
+  .places :is(.ready, .away) small { position: static; grid-area: name; place-self: stretch; width: auto; height: auto; padding: 0; overflow: visible; clip-path: none; font-size: clamp(0.66rem, 1.7cqw, 0.9rem); text-align: center; }
+  .places :is(.ready, .away) b { color: transparent; }
   .places .bar { justify-self: stretch; margin-top: 0.15rem; }
   .places .trace { background: #5a2a3c; }
   .places .plate { background: #96293a; }

@@ -22,6 +22,7 @@ pub view PlaceCards(evening: Evening) {
       <PlaceCard
         place={place}
         item={item_to_show(evening, place)}
+        is_empty={evening.hidden_at(place) is none}
         status={status_of(evening, place)}
         lead={evening.owner.mind.lead(place)}
         is_in_sight={@sight == :place(place)}
@@ -54,6 +55,7 @@ fn item_to_show(evening: Evening, place: Place) -> Item {
 view PlaceCard(
   place: Place,
   item: Item,
+  is_empty: Bool,
   status: Status,
   lead: Lead,
   is_in_sight: Bool,
@@ -63,7 +65,8 @@ view PlaceCard(
   <li
     class="place-{place.name}"
     class.plate={item == :plate}
-    class.trace={item.suspect == :dog and status == :hiding}
+    class.trace={item.suspect == :dog and not is_empty}
+    class.bare={is_empty}
     class.searched={status == :searched}
     class.ready={status == :ready}
     class.away={status == :away}
