@@ -70,6 +70,9 @@ h1 { margin: 0 auto 0 0; font-size: 1.4rem; }
 .briefing div { display: grid; grid-template-columns: 1fr auto; gap: 0.5rem; }
 .briefing .ghost { color: var(--ink); background: #ecdcbd; }
 .briefing b { color: #b3261e; }
+.briefing.long { inset: auto 0.75rem 3.1rem; width: auto; grid-template-columns: minmax(0, 1fr) minmax(0, 2fr); gap: 0.4rem 1.2rem; padding-block: 0.7rem; }
+.errands { grid-area: 1 / 2 / 3; display: grid; gap: 0.25rem; align-content: center; margin: 0; padding: 0; font-size: 0.92rem; line-height: 1.25; list-style: none; }
+.errands li { margin: 0; }
 
 /* In a narrow window nothing covers the room, and the button fills the space under the thumb. */
 @media (max-width: 46rem) and (orientation: portrait) {
@@ -83,6 +86,9 @@ h1 { margin: 0 auto 0 0; font-size: 1.4rem; }
   .hold { grid-area: hold; width: 100%; height: auto; place-self: stretch; margin: 0 0 0.5rem; }
   .under { flex-direction: column; justify-content: center; gap: 0.3rem; height: 4.2rem; text-align: center; }
   .briefing { inset: auto 0.4rem 5rem; width: auto; }
+  .briefing.long { inset: auto 0.4rem 0.4rem; grid-template-columns: minmax(0, 1fr); padding-inline: 0.7rem; }
+  .briefing.long p { font-size: 0.95rem; line-height: 1.25; }
+  .errands { grid-area: auto; font-size: 0.82rem; }
 }
 
 /* On a phone that's held sideways, the room takes all the height that it can. */
@@ -101,4 +107,6 @@ h1 { margin: 0 auto 0 0; font-size: 1.4rem; }
   .advice { font-size: 0.85rem; }
   .briefing { right: 0.6rem; bottom: 2rem; width: 45%; gap: 0.3rem; padding: 0.5rem; }
   .briefing p { font-size: 0.85rem; }
+  .briefing.long { inset: auto min(0px, (100% - min(46rem, 96vw)) / 2) 0.2rem; grid-template-columns: 13rem minmax(0, 1fr); gap: 0.2rem 0.6rem; padding-block: 0.4rem; }
+  .errands { gap: 0.1rem; font-size: 0.75rem; line-height: 1.15; }
 }

@@ -2,6 +2,7 @@
 import icons { Icon }
 import widgets/dialog
 import ./game
+import ./rules/errand { Helper, will_help }
 import ./rules/night { clock_time }
 import ./rules/remarks
 import ./sound { SoundButton }
@@ -77,12 +78,27 @@ view HoldButton() {
   </button>
 }
 
+table how_to_send(helper: Helper) -> Str {
+  :cat     => "then at any furniture but the plate's, to swap what's there for a hairball that blames her."
+  :toddler => "then at searched furniture, to move the plate there and leave a bib that blames him."
+}
+
 view Briefing() {
-  <section class="briefing">
+  live helpers = Helper.all.filter(helper => will_help(helper, game.evening.night))
+
+  <section class="briefing" class.long={not @helpers.is_empty()}>
     <p>
       "The plate is hidden by " <b>{game.evening.stash.evidence.phrase}</b>
       ". Keep her away from it until {clock_time(game.evening.night.bedtime)}."
     </p>
+    if not @helpers.is_empty() {
+      <ul class="errands">
+        <li>"You get one errand. To wink, tap quickly while your owner isn't watching."</li>
+        for helper in @helpers {
+          <li><strong>"Wink at the {helper.name},"</strong> " {how_to_send(helper)}"</li>
+        }
+      </ul>
+    }
     <div>
       <button class="primary" autofocus on.click={game.play()}>"Act natural"</button>
       <button class="ghost" on.click={game.show_title()}>"All cakes"</button>

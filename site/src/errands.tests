@@ -250,3 +250,22 @@ test "Ready and Away can be read on a phone, and don't move the room" {
     game.tab.close()
   }
 }
+
+test "each cake's briefing explains its own errands" {
+  wink = "You get one errand. To wink, tap quickly while your owner isn't watching."
+  cat = "Wink at the cat, then at any furniture but the plate's, to swap what's there for a hairball that blames her."
+  toddler = "Wink at the toddler, then at searched furniture, to move the plate there and leave a bib that blames him."
+  tab = test_tabs.open_tab("/?room=1")
+  for night in Night.all {
+    tab.click("{night.cake}, 0 of 3 stars")
+    expected: List<Text> = match night {
+      :sponge => []
+      :carrot => [wink, cat]
+      :birthday => [wink, toddler]
+      :wedding => [wink, cat, toddler]
+    }
+
+    expect tab.texts(css(".briefing li")) == expected
+    tab.click("All cakes")
+  }
+}

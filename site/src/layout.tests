@@ -58,3 +58,18 @@ test "the key fits under the room, beside or below the longest advice" with test
     }
   }
 }
+
+test "the longest briefing fits on phones and laptops, and leaves the cards in view"
+    with test_tabs {
+  set_time_limit(120s)
+  tab = open_tab("/?room=1")
+  tab.click("Wedding cake, 0 of 3 stars")
+  for (width, height) in [
+    (320, 568), (390, 844), (568, 280), (844, 390), (820, 1100), (1366, 650),
+  ] {
+    tab.resize(width, height)
+    expect is_in_window(tab, css(".briefing"), width, height)
+    expect not tab.overflows_horizontally(css(".briefing"))
+    expect not tab.bounding_box(css(".briefing")).overlaps(tab.bounding_box(css(".places")))
+  }
+}
