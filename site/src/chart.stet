@@ -3,6 +3,7 @@ import ./art/portrait { CluePicture }
 import ./rules/diary { Diary, Sample }
 import ./rules/evening { Evening }
 import ./rules/night { clock_time }
+import ./rules/notebook { Note }
 import ./rules/room { Place, Position }
 
 const left = 80.0
@@ -19,6 +20,14 @@ fn points(samples: [Sample], bedtime: Int) -> Text {
   samples
     .map(sample => "{x_of(sample.tick, bedtime).to_fixed(1)},{y_of(sample.position).to_fixed(1)}")
     .join(" ")
+}
+
+// A thing goes in the middle of its place's lane, though she stood to one side to find it.
+fn where_to_pin(note: Note, diary: Diary) -> Position? {
+  match note.clue {
+    :found(_, place, _) => place.middle
+    :shiftiness => diary.owner_at(note.tick)
+  }
 }
 
 pub view Chart(evening: Evening, diary: Diary) {
@@ -42,7 +51,7 @@ pub view Chart(evening: Evening, diary: Diary) {
           <polyline class="glance" points={points(glance, @bedtime)}/>
         }
         for note in evening.notes {
-          position = diary.owner_at(note.tick) else continue
+          position = where_to_pin(note, diary) else continue
           <g
             class="pin"
             transform="translate({x_of(note.tick, @bedtime).to_fixed(1)} {y_of(position).to_fixed(1)})"

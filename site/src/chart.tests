@@ -1,5 +1,13 @@
-import test_tabs { css, wait }
+import test_tabs { BrowserTab, css, wait }
 import ./playing { begin, drawn_in, play_cunningly, stare_at_toddler }
+
+fn pin_heights(tab: BrowserTab) -> List<Text> {
+  count = tab.count(css(".pin"))
+  List.filled_by(count, i => {
+    transform = tab.attribute(css(".pin:nth-last-child({count - i})"), "transform") else ""
+    (transform.cut(' ').1 else "").replace(")", "")
+  })
+}
 
 // The evening is worked out in playing.tests. A tick is at 80 + 900 * tick / 7000 across, and a
 // position is 182 * position / 11,900 down.
@@ -16,7 +24,10 @@ test "the chart shows her route, the looks that she saw and the clues" with test
   expect first_glance.starts_with("118.6,65.0 ") and first_glance.ends_with(" 146.9,65.0")
 
   expect tab.count(css(".pin")) == 5
-  expect tab.attribute(css(".glance + .pin"), "transform") == "translate(238.3 74.9)"
+  expect tab.attribute(css(".glance + .pin"), "transform") == "translate(238.3 65.0)"
+
+  // The things are in the lanes of the toddler, the sofa and the plant, and the rest on her route.
+  expect pin_heights(tab) == ["65.0", "74.9", "91.0", "126.9", "117.0"]
   expect tab.texts(css(".lane.plate text")) == ["Plant"]
   expect tab.texts(css(".time")).join(" ") == "7:00 7:10 7:20 7:30 7:40 7:50 8:00 8:10"
 }
@@ -52,4 +63,11 @@ test "the longest night's chart runs to its own bedtime, with a pin for each clu
       == F64(800 + evening.notes[i].tick) / 10.0
     expect drawn_in(tab, pin) == shown
   }
+}
+
+test "the cat's pin is in the cat's lane, though she stands nearly at the plant" with test_tabs {
+  set_time_limit(120s)
+  tab = begin(room: 2)
+  expect playing.her_lines(tab)[1].starts_with("7:13 I had a hunch about the cat.")
+  expect pin_heights(tab)[..2] == ["169.0", "143.0"]
 }
