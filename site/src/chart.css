@@ -9,10 +9,11 @@ figcaption i { display: inline-block; width: 1.3rem; height: 0.25rem; margin-rig
 
 text { fill: var(--soft); font-size: 13px; }
 .lane rect { fill: #2a2135; }
-.plate rect { fill: #6e2230; }
 .plate text { fill: #ffa79f; font-weight: 700; }
 
 polyline { fill: none; stroke: currentColor; stroke-linecap: round; stroke-linejoin: round; }
+.band { color: #6e2230; stroke-width: 24; stroke-linecap: butt; }
+figcaption .band { height: 0.8rem; border-radius: 0.2rem; }
 .route { color: #9fd8ff; stroke-width: 2.5; }
 .glance { color: var(--stare); stroke-width: 4; }
 

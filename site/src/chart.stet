@@ -33,9 +33,13 @@ fn where_to_pin(note: Note, diary: Diary) -> Position? {
 pub view Chart(evening: Evening, diary: Diary) {
   live bedtime = evening.night.bedtime
 
+  // The band runs the full width of the chart, even if he was caught early.
+  live plate_at_bedtime = Sample { tick: @bedtime, position: evening.plate_position() }
+
   <figure>
     <figcaption>
       <b>"How you led her"</b>
+      <span><i class="band"></i>"Where the plate was"</span>
       <span><i class="route"></i>"Where she was"</span>
       <span><i class="glance"></i>"Where she saw you looking"</span>
     </figcaption>
@@ -45,7 +49,8 @@ pub view Chart(evening: Evening, diary: Diary) {
         role="img"
         aria-label="Her route round the room, and your gaze when she was watching"
       >
-        <Lanes evidence={evening.stash.evidence} bedtime={@bedtime}/>
+        <Lanes plate={diary.plate} bedtime={@bedtime}/>
+        <polyline class="band" points={points(diary.plate + [@plate_at_bedtime], @bedtime)}/>
         <polyline class="route" points={points(diary.route, @bedtime)}/>
         for i, glance in diary.glances key i {
           <polyline class="glance" points={points(glance, @bedtime)}/>
@@ -67,9 +72,10 @@ pub view Chart(evening: Evening, diary: Diary) {
   </figure>
 }
 
-view Lanes(evidence: Place, bedtime: Int) {
+view Lanes(plate: [Sample], bedtime: Int) {
   for i, place in Place.all key i {
-    <g class="lane" class.plate={place == evidence} transform="translate(0 {F64(i) * lane_height})">
+    had_plate = plate.any(sample => sample.position == place.middle)
+    <g class="lane" class.plate={had_plate} transform="translate(0 {F64(i) * lane_height})">
       <rect x={left} y="1" width={width} height={lane_height - 2.0} rx="4"/>
       <text x={left - 8.0} y="18" text-anchor="end">{place.label}</text>
     </g>

@@ -29,6 +29,7 @@ test "the chart shows her route, the looks that she saw and the clues" with test
   // The things are in the lanes of the toddler, the sofa and the plant, and the rest on her route.
   expect pin_heights(tab) == ["65.0", "74.9", "91.0", "126.9", "117.0"]
   expect tab.texts(css(".lane.plate text")) == ["Plant"]
+  expect tab.attribute(css("polyline.band"), "points") == "80.0,117.0 602.3,117.0 980.0,117.0"
   expect tab.texts(css(".time")).join(" ") == "7:00 7:10 7:20 7:30 7:40 7:50 8:00 8:10"
 }
 

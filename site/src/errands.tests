@@ -98,6 +98,11 @@ test "the toddler moves the plate to an emptied place, and leaves his bib" {
     "7:29 I kept looking round at Biscuit. He would hardly meet my eye.",
     "7:38 Biscuit's eyes lingered on the armchair. I found the cake plate, licked clean.",
   ]
+
+  // The lanes' middles are 169 and 39 down. He carried it from tick 1,607 to tick 2,215, of 8,000.
+  band = game.tab.attribute(css("polyline.band"), "points") else ""
+  expect band.starts_with("80.0,169.0 260.8,169.0 329.2,39.0 ") and band.ends_with(" 980.0,39.0")
+  expect game.tab.texts(css(".lane.plate text")) == ["Armchair", "Piano"]
 }
 
 test "she finds the plate if the toddler sets out too late" {
