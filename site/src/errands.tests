@@ -274,3 +274,22 @@ test "each cake's briefing explains its own errands" {
     tab.click("All cakes")
   }
 }
+
+test "a tap that's over between two frames is a wink too, unless she's watching or it's paused" {
+  // He keeps his eyes on the cat, letting go for one frame before each tap.
+  var game = Game(:carrot, 0, [(1700, 3000), (3100, 5200)])
+  game.play_until(3100)
+  game.tab.press("space")
+  game.play_until(5300)
+  game.tab.press("escape")
+  game.tab.key_down("space")
+  game.tab.key_up("space")
+  expect game.card("cat") == "Blames cat" and game.tab.texts(css(".in-sight b")) == ["Cat"]
+  expect game.tab.is_visible("Her back is turned") and not game.tab.is_visible("Nobody move.")
+
+  // Nor is any other key a wink.
+  game.tab.press("a")
+  expect game.card("cat") == "Blames cat"
+  game.tab.press("space")
+  expect game.card("cat") == "Ready"
+}

@@ -73,7 +73,9 @@ pub fn release(presser: Presser) {
   claim not @pressers.has(presser)
   claim every other in old @pressers { other == presser or @pressers.has(other) }
 
+  was_held = @is_held
   @pressers.swap_remove(presser)
+  if was_held and not @is_held and @phase == :playing { @evening.let_go_between_ticks() }
 }
 
 fn step_evening() {

@@ -140,6 +140,11 @@ pub fn Evening.step(edit self, is_held: Bool) -> Finding? {
   finding
 }
 
+// A press can be over before any tick has seen it. Then it freezes nothing, but is still a wink.
+pub fn Evening.let_go_between_ticks(edit self) {
+  if @press == :up and @owner.attention != :looking and not @is_over() { @wink(@glimpse().sight) }
+}
+
 fn Evening.wink(edit self, aim: Sight) {
   @last_wink = @now
   if aim is :place(place) { @errand.wink_at(place, @night, @stash) }
