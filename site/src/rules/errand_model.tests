@@ -1,0 +1,148 @@
+// A plain model of winks, errands and searches, which drawn games are compared with. It keeps every
+// tick's press, and works out a helper's timetable in advance. Its owner never hears of an errand.
+import random
+import ./evening { Evening }
+import ./gaze { Gaze }
+import ./night { Night }
+import ./notebook { Note }
+import ./owner { Owner }
+import ./room { Place, Sight }
+import ./stash { Item }
+
+data Tick { is_held: Bool, is_watched: Bool, sight: Sight }
+
+// The ticks in which a helper reaches the plate, its target and its home.
+data Timetable {
+  home: Place,
+  source: Place,
+  target: Place,
+  fetches: Int,
+  arrives: Int,
+  returns: Int,
+}
+
+type Model {
+  night: Night,
+  gaze: Gaze,
+  owner: Owner,
+  things: Map<Place, Item>,
+  plate: Int,
+  ticks: List<Tick> = [],
+  notes: List<Note> = [],
+  ready: Place? = none,
+  timetable: Timetable? = none,
+}
+
+fn Model.new(evening: Evening) -> Model {
+  Model {
+    night: evening.night,
+    gaze: evening.gaze,
+    owner: evening.owner,
+    things: Map.of(Place.all, place => (place, evening.hidden_at(place) else panic("it's empty"))),
+    plate: evening.stash.evidence.middle,
+  }
+}
+
+fn Model.thing_at(self, place: Place) -> Item? {
+  if @timetable is some(times) and times.home == place and @ticks.size < times.returns {
+    return none
+  }
+
+  @things.get(place)
+}
+
+// Where the press that has just ended was aimed, if it was a wink.
+fn Model.winked_at(self) -> Place? {
+  earlier = @ticks[..@ticks.size - 1]
+  if @ticks[@ticks.size - 1].is_held or earlier.last()?.is_held != true { return none }
+  press = earlier[(earlier.find_last_where(tick => not tick.is_held) else -1) + 1..]
+  if press.size > 25 or press.any(tick => tick.is_watched) { return none }
+  if press[press.size - 1].sight is :place(place) { place } else { none }
+}
+
+fn Model.wink(edit self, place: Place) {
+  if @timetable is not none { return }
+  if place == :cat and @night is :carrot | :wedding { @ready = place }
+  if place == :toddler and @night is :birthday | :wedding { @ready = place }
+  home = @ready else return
+  is_suitable = if home == :cat { @things.get(place) != :plate } else { not @things.has(place) }
+  if place is :cat | :toddler or not is_suitable { return }
+
+  speed = if home == :cat { @night.tempo.walk } else { @night.tempo.walk / 2 }
+  source = if home == :cat { home } else { room.place_at(@plate) }
+  fetches = @ticks.size + (source.middle - home.middle).abs().ceil_div(speed)
+  arrives = fetches + (place.middle - source.middle).abs().ceil_div(speed)
+  returns = arrives + (home.middle - place.middle).abs().ceil_div(speed)
+  @timetable = Timetable { home, source, target: place, fetches, arrives, returns }
+  @ready = none
+}
+
+fn Model.keep_to_timetable(edit self, now: Int) {
+  times = @timetable else return
+  if now == times.arrives {
+    @things[times.target] = if times.home == :cat { :hairball } else { :plate }
+  }
+
+  if times.home == :cat or now < times.fetches { return }
+  if now == times.fetches { @things[times.source] = :bib }
+  gone = (now - times.fetches) * (@night.tempo.walk / 2)
+  @plate = times.source.middle + (times.target.middle - times.source.middle).clamp(-gone, gone)
+}
+
+fn Model.step(edit self, is_held: Bool) {
+  now = @ticks.size + 1
+  is_watched = @owner.attention == :looking
+  @gaze.step(is_held, @night.tempo.gaze, @plate)
+  @keep_to_timetable(now)
+  finding = @owner.step(@gaze.seen_from(@owner.position), @night.tempo)
+  @ticks.push(Tick { is_held, is_watched, sight: @gaze.seen_from(@owner.position).sight })
+  if finding == :shiftiness { @notes.push(Note { tick: now, clue: :shiftiness }) }
+  if finding is some(:search(place, reason)) and @thing_at(place) is some(item) {
+    @notes.push(Note { tick: now, clue: :found(item, place, reason) })
+    @things.swap_remove(place)
+  }
+
+  if @winked_at() is some(place) { @wink(place) }
+}
+
+// Plays drawn presses, many of them about as long as a wink, and compares the two in every tick.
+fn play_both(night: Night, seed: Int) -> Evening {
+  var evening = Evening(night, seed), model = Model(evening), rng = random.new(seed)
+  var is_held = false, next_change = 0
+  while not evening.is_over() {
+    if evening.now == next_change {
+      is_held = not is_held
+      next_change += if is_held { [1, 10, 25, 26, 150][rng.below(5)] } else { rng.between(1, 90) }
+    }
+
+    _ = evening.step(is_held)
+    model.step(is_held)
+    expect evening.notes == model.notes and evening.plate_position() == model.plate
+    expect evening.gaze == model.gaze and evening.owner == model.owner
+    expect evening.is_over() or Place.all.all(place => {
+      evening.hidden_at(place) == model.thing_at(place)
+        and evening.errand.is_ready_at(place) == (model.ready == place)
+    })
+  }
+
+  evening
+}
+
+test "a game of drawn presses goes as the model says" (night: Night, seed: u16) {
+  set_time_limit(120s)
+  _ = play_both(night, seed)
+}
+
+test "between them, such games have her find what each helper left, and the plate that was moved" {
+  set_time_limit(120s)
+  var finds = Set<Item>()
+  for seed in 0..60 {
+    evening = play_both(:wedding, seed)
+    for note in evening.notes {
+      :found(item, place, _) = note.clue else continue
+      if Evening(:wedding, seed).hidden_at(place) != item { finds.add(item) }
+    }
+  }
+
+  expect finds.size == 3 and finds.has(:hairball) and finds.has(:bib) and finds.has(:plate)
+}
