@@ -11,6 +11,7 @@ with sound.Speaker = sound.Synthesizer {}
 
 // Nothing on the page moves an evening on, except by the function that passes on the button.
 claim never uses Evening.step except [game.step_evening]
+claim never uses Evening.let_go_between_ticks except [game.release]
 
 // Stars are only saved for the evening that's being played, once it's over.
 claim before records.record(evening) { evening == game.evening and evening.is_over() }

@@ -1,8 +1,8 @@
 // The cat and the toddler, whom a wink can send to tamper with the evidence.
 import ./gaze { Speed }
 import ./night { Night }
-import ./room { Place, Position }
-import ./stash { Stash }
+import ./room { Place, Position, distance }
+import ./stash { Item, Stash }
 
 pub table Helper | home: Place {
   cat            | :cat
@@ -43,7 +43,46 @@ pub fn Errand.carried_plate(self) -> Position? {
   }
 }
 
+// How an errand and the hiding places stand to each other, until she finds the plate.
+pub spec fn Errand.fits(self, stash: Stash) -> Bool {
+  (@may_have_left(:hairball) or not stash.has(:hairball))
+    and (@may_have_left(:bib) or not stash.has(:bib))
+    and stash.has(:plate) == (@carried_plate() is none)
+    and if self is :away(outing) and outing.leg != :returning {
+      outing.target is not :cat | :toddler and match outing.helper {
+        :cat => outing.leg == :delivering and outing.target != stash.evidence
+        :toddler => stash.item_at(outing.target) is none
+      }
+    } else {
+      true
+    }
+}
+
+pub spec fn Errand.may_have_left(self, item: Item) -> Bool {
+  match self {
+    :away(outing) if outing.helper == :cat => item == :hairball and outing.leg == :returning
+    :away(outing) => item == :bib and outing.leg != :fetching
+    else => self == :done
+  }
+}
+
 pub fn Errand.wink_at(edit self, place: Place, night: Night, stash: Stash) {
+  spec is_furniture = place is not :cat | :toddler
+  claim self == match old self {
+    :away(_) | :done => old self
+    _ if place == :cat and night is :carrot | :wedding => :ready(:cat)
+    _ if place == :toddler and night is :birthday | :wedding => :ready(:toddler)
+    :ready(:cat) if is_furniture and place != stash.evidence =>
+      :away(Outing { helper: :cat, target: place, leg: :delivering, position: Place.cat.middle })
+    :ready(:toddler) if is_furniture and stash.item_at(place) is none => :away(Outing {
+      helper: :toddler,
+      target: place,
+      leg: :fetching,
+      position: Place.toddler.middle,
+    })
+    else => old self
+  }
+
   if @has_begun() { return }
   if Helper.all.first_where(helper => helper.home == place) is some(helper) {
     if will_help(helper, night) { self = :ready(helper) }
@@ -71,6 +110,53 @@ pub fn Outing.next_stop(self, stash: Stash) -> Place {
 
 // Moves a helper that's away on by a tick, given the owner's walking speed.
 pub fn Errand.step(edit self, edit stash: Stash, walk: Speed) {
+  proved require @fits(stash)
+  claim @fits(stash)
+  claim if old self is not :away(_) { self == old self and stash == old stash }
+
+  // A helper goes straight to its next stop without pausing, and its errand ends only at home.
+  claim if old self is :away(before) {
+    goal = before.next_stop(old stash).middle
+    speed = match before.helper {
+      :cat => walk
+      :toddler => walk / 2
+    }
+
+    still_to_go = max(distance(before.position, goal) - speed, 0)
+    match self {
+      :away(after) => (after.helper, after.target) == (before.helper, before.target)
+        and distance(after.position, goal) == still_to_go
+        and distance(after.position, before.position) <= speed
+        and Int(after.leg) == Int(before.leg) + Int(still_to_go == 0)
+      else => self == :done and before.leg == :returning and still_to_go == 0
+    }
+  }
+
+  // It changes only a place that it has just reached.
+  claim every place: Place {
+    stash.item_at(place) == match (old self, self) {
+      (:away(before), :away(after)) if after.leg != before.leg and after.position == place.middle =>
+        some(match (before.helper, before.leg) {
+          (:cat, _) => Item.hairball
+          (:toddler, :fetching) => Item.bib
+          (:toddler, _) => Item.plate
+        })
+      else => old stash.item_at(place)
+    }
+  }
+
+  // The toddler destroys nothing, and the cat never touches the plate.
+  claim every item: Item {
+    is_lost = old stash.has(item) and not stash.has(item)
+    if is_lost and old self is :away(before) {
+      if before.helper == :cat {
+        item != :plate
+      } else {
+        item == :plate and @carried_plate() is not none
+      }
+    }
+  }
+
   :away(outing) = self else return
   stop = outing.next_stop(stash)
   stride = if outing.helper == :cat { walk } else { walk / 2 }
@@ -91,4 +177,17 @@ pub fn Errand.step(edit self, edit stash: Stash, walk: Speed) {
     }
     :returning => self = :done
   }
+}
+
+// These two let a claim speak of a step without taking it.
+pub fn errand_after_wink(take errand: Errand, place: Place, night: Night, stash: Stash) -> Errand {
+  errand.wink_at(place, night, stash)
+  errand
+}
+
+pub fn errand_after_step(take errand: Errand, take stash: Stash, walk: Speed) -> (Errand, Stash) {
+  proved require errand.fits(stash)
+
+  errand.step(edit stash, walk)
+  (errand, stash)
 }

@@ -1,14 +1,14 @@
 // One whole game, which joins the dog's eyes, the owner and her notebook, a tick at a time.
 import random { Rng }
-import ./errand { Errand }
+import ./errand { Errand, errand_after_step, errand_after_wink }
 import ./gaze { Gaze, Glimpse, Speed }
 import ./mind { Hunch, Mind }
 import ./night { Night }
-import ./notebook { Clue, Note, has_plate, stars_for }
+import ./notebook { Clue, Note, has_plate, stars_for, times_found }
 import ./owner { Finding, Owner, owner_after_step }
 import ./room { Place, Position, Sight }
 import ./stash { Item, Stash, example_stash }
-import ./wink { Press }
+import ./wink { Press, press_after_step }
 
 pub type Evening {
   pub readonly night: Night,
@@ -33,6 +33,31 @@ pub type Evening {
     if note.clue is :found(_, place, _) { @owner.has_searched(place) }
   }
 
+  // There's exactly one plate, which is hidden, or in the toddler's hands, or in hers.
+  claim Int(@stash.has(:plate))
+      + Int(@errand.carried_plate() is not none)
+      + times_found(@notes, :plate)
+    == 1
+
+  // She finds a thing only once, and then it's no longer in the room.
+  claim every item in Item.all { times_found(@notes, item) + Int(@stash.has(item)) <= 1 }
+
+  // She can't find what a helper leaves before it has been left.
+  claim every item in Item.all {
+    if item is :hairball | :bib {
+      @errand.may_have_left(item) or times_found(@notes, item) == 0
+    }
+  }
+
+  // An errand that's under way can always be finished, and nobody helps on the sponge cake.
+  claim has_plate(@notes) or @errand.fits(@stash)
+  claim if @night == :sponge { @errand == :unasked }
+
+  // A place is empty only if she took something from it.
+  claim every place in Place.all {
+    @stash.item_at(place) is not none or @notes.any(note => note.clue.is_from(place))
+  }
+
   // Until there's an errand, there's one note for each place that she has searched, and just those
   // places are empty.
   claim @errand.has_begun() or every place in Place.all {
@@ -43,6 +68,7 @@ pub type Evening {
 pub fn Evening.new(night: Night, seed: Int) -> Evening {
   claim never panics
   claim result.night == night and result.now == 0 and result.notes.is_empty()
+  claim result.errand == :unasked
   claim result.owner.attention == :busy and result.owner.ticks_searched == 0
 
   // Her hunches begin about level, and are just the numbers that are drawn next after the deal.
@@ -108,15 +134,45 @@ pub fn Evening.step(edit self, is_held: Bool) -> Finding? {
       == owner_after_step(old @owner, @gaze.seen_from(old @owner.position), @night.tempo)
   }
 
+  // A helper that's away moves before her search ends.
+  spec moved = if old @is_over() {
+    (old @errand, old @stash)
+  } else {
+    errand_after_step(old @errand, old @stash, (old @night).tempo.walk)
+  }
+
   // A note is only ever added at the end, at the moment that she finds its clue. A search finds
   // whatever is at its place, and one that finds nothing gets no note.
   claim match result {
     none => @notes == old @notes
     some(:shiftiness) => @notes == old @notes + [Note { tick: @now, clue: :shiftiness }]
-    some(:search(place, reason)) => match old @hidden_at(place) {
-      none => @notes == old @notes
-      some(item) => @notes == old @notes + [Note { tick: @now, clue: :found(item, place, reason) }]
+    some(:search(place, reason)) => match moved.1.item_at(place) {
+      some(item) if not moved.0.is_away_from(place) =>
+        @notes == old @notes + [Note { tick: @now, clue: :found(item, place, reason) }]
+      else => @notes == old @notes
     }
+  }
+
+  // She takes away what she finds, and nothing else moves unless a helper moves it.
+  claim @stash.evidence == moved.1.evidence
+  claim every place: Place {
+    is_taken =
+      result is some(:search(searched, _)) and searched == place and not moved.0.is_away_from(place)
+    @stash.item_at(place) == if is_taken { none } else { moved.1.item_at(place) }
+  }
+
+  // No search finds the plate while it's being carried.
+  claim if @errand.carried_plate() is not none { not @is_caught() }
+
+  // Only a wink makes a helper ready or sends it, and it's aimed where the eyes were as it ended.
+  claim if not old @is_over() {
+    @press == press_after_step(old @press, is_held, old @owner.attention == :looking)
+  }
+
+  claim @errand == match old @glimpse().sight {
+    :place(place) if old @press is :brief(_) and not is_held and not @is_over() =>
+      errand_after_wink(moved.0, place, @night, @stash)
+    else => moved.0
   }
 
   claim if result == some(:shiftiness) { old @owner.attention == :looking }
@@ -142,6 +198,14 @@ pub fn Evening.step(edit self, is_held: Bool) -> Finding? {
 
 // A press can be over before any tick has seen it. Then it freezes nothing, but is still a wink.
 pub fn Evening.let_go_between_ticks(edit self) {
+  claim never panics
+  claim self == Evening { ..old self, errand: @errand, last_wink: @last_wink }
+  claim @errand == match @glimpse().sight {
+    :place(place) if @press == :up and @owner.attention != :looking and not @is_over() =>
+      errand_after_wink(old @errand, place, @night, @stash)
+    else => old @errand
+  }
+
   if @press == :up and @owner.attention != :looking and not @is_over() { @wink(@glimpse().sight) }
 }
 
@@ -159,7 +223,7 @@ fn collect_clue(finding: Finding?, edit stash: Stash, errand: Errand) -> Clue? {
   }
 }
 
-// While she isn't looking, the button changes nothing that she thinks, does or writes.
+// In a tick when she isn't looking, the button changes nothing that she thinks, does or writes.
 pub proof fn button_is_unseen_behind_her_back(evening: Evening) {
   require evening.owner.attention != :looking
   claim after_step(evening, true).owner == after_step(evening, false).owner
@@ -206,6 +270,8 @@ pub proof fn a_star_means_he_lasted(evening: Evening) {
 
 // The mind that she'd have if the deal were thrown away unseen.
 fn mind_drawn_blind(seed: Int, traces: Size) -> Mind {
+  claim never panics
+
   var rng = random.new(seed)
   _ = Stash.deal(edit rng, traces)
   Mind(first_hunches(edit rng))
@@ -217,6 +283,9 @@ fn gaze_after_step(take gaze: Gaze, is_held: Bool, speed: Speed, plate: Position
 }
 
 pub fn after_step(take evening: Evening, is_held: Bool) -> Evening {
+  claim never panics
+  claim terminates
+
   _ = evening.step(is_held)
   evening
 }

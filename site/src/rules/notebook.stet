@@ -32,6 +32,10 @@ pub spec fn has_plate(notes: [Note]) -> Bool {
   notes.any(note => note.clue is :found(:plate, _, _))
 }
 
+pub spec fn times_found(notes: [Note], item: Item) -> Int {
+  notes.count(note => note.clue is :found(found, _, _) and found == item)
+}
+
 pub fn count_against(notes: [Note], suspect: Suspect) -> Size {
   claim result == notes.count(note => points_to(note.clue) == suspect)
 

@@ -50,11 +50,21 @@ const traces_of_dog: List<MinorItem> = [:paw_print, :collar]
 // A place hides one thing or nothing. `evidence` is where the plate is hidden, or last was.
 pub type Stash { items: [Item?; room.place_count], pub readonly evidence: Place }
   claim every place in Place.all { @items[Int(place)] != :plate or place == @evidence }
+  claim @evidence is not :cat | :toddler
+
+  // No thing is in two places.
+  claim every i in 0..room.place_count {
+    every j in 0..i { @items[i] is none or @items[i] != @items[j] }
+  }
 
 pub fn Stash.item_at(self, place: Place) -> Item? {
   claim if result == :plate { place == @evidence }
 
   @items[Int(place)]
+}
+
+pub spec fn Stash.has(self, item: Item) -> Bool {
+  any place in Place.all { @item_at(place) == item }
 }
 
 pub fn Stash.take_from(edit self, place: Place) -> Item? {
@@ -67,23 +77,24 @@ pub fn Stash.take_from(edit self, place: Place) -> Item? {
 
 // Whatever was hidden there is destroyed.
 pub fn Stash.put(edit self, place: Place, item: Item) {
+  proved require place is not :cat | :toddler and not @has(item)
+  claim @item_at(place) == item
+  claim every other: Place { other == place or @item_at(other) == old @item_at(other) }
+  claim @evidence == if item == :plate { place } else { old @evidence }
+
   @items[Int(place)] = item
   if item == :plate { @evidence = place }
 }
 
 // Hides the plate in a piece of furniture, and fills the rest with traces and red herrings.
 pub fn Stash.deal(edit rng: Rng, traces: Size) -> Stash {
-  claim result.evidence is not :cat | :toddler and result.item_at(result.evidence) == :plate
+  claim result.item_at(result.evidence) == :plate
   claim every place: Place { result.item_at(place) is not none }
+  claim not result.has(:hairball) and not result.has(:bib)
   claim result.item_at(:cat) == :whiskers and result.item_at(:toddler) == :hands
 
   evidence = room.furniture[rng.below(room.furniture.size)]
-  var herrings: List<MinorItem> = [:fur, :spoon, :ribbon, :sock]
-  rng.shuffle(edit herrings)
-  var spare = rng.sample(traces_of_dog, traces) + herrings
-  spare.truncate(room.furniture.size - 1)
-  rng.shuffle(edit spare)
-
+  var spare = draw_spares(edit rng, traces)
   var items: [Item?; room.place_count] = [none; room.place_count]
   for i, place in Place.all {
     items[i] = match place {
@@ -95,6 +106,27 @@ pub fn Stash.deal(edit rng: Rng, traces: Size) -> Stash {
   }
 
   Stash { items, evidence }
+}
+
+// What goes in the furniture that doesn't hide the plate.
+fn draw_spares(edit rng: Rng, traces: Size) -> List<MinorItem> {
+  claim result.size == room.furniture.size - 1 and has_no_repeats(result)
+  claim every item in result {
+    item is :paw_print | :collar | :fur | :spoon | :ribbon | :sock
+  }
+
+  var herrings: List<MinorItem> = [:fur, :spoon, :ribbon, :sock]
+  rng.shuffle(edit herrings)
+  var spare = rng.sample(traces_of_dog, traces) + herrings
+  spare.truncate(room.furniture.size - 1)
+  rng.shuffle(edit spare)
+  spare
+}
+
+spec fn has_no_repeats(items: [MinorItem]) -> Bool {
+  every i in 0..items.size {
+    every j in 0..i { items[i] != items[j] }
+  }
 }
 
 pub spec fn example_stash() -> Stash {

@@ -8,6 +8,9 @@ type WinkTicks = Int where 1 <= it <= longest_wink
 
 // Takes in one tick. Returns true if the button has just been let go, and that press was a wink.
 pub fn Press.step(edit self, is_held: Bool, is_watched: Bool) -> Bool {
+  claim result == (old self is :brief(_) and not is_held)
+  claim (self == :up) == not is_held
+
   is_wink = not is_held and self is :brief(_)
   self = match self {
     _ if not is_held => :up
@@ -20,12 +23,26 @@ pub fn Press.step(edit self, is_held: Bool, is_watched: Bool) -> Bool {
   is_wink
 }
 
+pub fn press_after_step(take press: Press, is_held: Bool, is_watched: Bool) -> Press {
+  _ = press.step(is_held, is_watched)
+  press
+}
+
 // Takes a press, as whether she watched each of its ticks, and says whether it's a wink.
 pub fn is_a_wink(watched: [Bool]) -> Bool {
   claim result == (1 <= watched.size <= 25 and not watched.has(true))
 
   var press = Press.up
-  for is_watched in watched { _ = press.step(true, is_watched) }
+  for i, is_watched in watched {
+    invariant match press {
+      :up => i == 0
+      :brief(ticks) => ticks == i and not watched[..i].has(true)
+      :spoiled => i > 25 or watched[..i].has(true)
+    }
+
+    _ = press.step(true, is_watched)
+  }
+
   press.step(false, false)
 }
 
