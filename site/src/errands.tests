@@ -238,21 +238,24 @@ test "a helper that she has searched can still be ready, and its picture stays f
 
 test "Ready and Away can be read on a phone, and don't move the room" {
   set_time_limit(120s)
-  for (width, height) in [(320, 568), (390, 844), (740, 360), (1280, 720)] {
-    var game = Game(:carrot, 0, [tap(1700), tap(2300)])
+  sizes = [(320, 568), (390, 844), (740, 360), (1280, 720)]
+  var game = Game(:carrot, 0, [tap(1700), tap(2300)])
+  stages = sizes.map(((width, height)) => {
     game.tab.resize(width, height)
-    stage = game.tab.bounding_box(css(".stage"))
-    for (time, word) in [(2100, "Ready"), (2800, "Away")] {
-      game.play_until(time)
+    game.tab.bounding_box(css(".stage"))
+  })
+
+  for (time, word) in [(2100, "Ready"), (2800, "Away")] {
+    game.play_until(time)
+    for i, (width, height) in sizes {
+      game.tab.resize(width, height)
       card = game.tab.bounding_box(css(".place-cat"))
       label = game.tab.bounding_box(css(".place-cat small", text: word))
       expect label.width >= 30.0 and label.height >= 11.0
       expect card.x <= label.x and label.x + label.width <= card.x + card.width
       expect not game.tab.overflows_horizontally(css(".place-cat small"))
-      expect game.tab.bounding_box(css(".stage")) == stage
+      expect game.tab.bounding_box(css(".stage")) == stages[i]
     }
-
-    game.tab.close()
   }
 }
 

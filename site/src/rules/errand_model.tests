@@ -6,6 +6,7 @@ import ./gaze { Gaze }
 import ./night { Night }
 import ./notebook { Note }
 import ./owner { Owner }
+import ./remarks
 import ./room { Place, Sight }
 import ./stash { Item }
 
@@ -105,6 +106,22 @@ fn Model.step(edit self, is_held: Bool) {
   if @winked_at() is some(place) { @wink(place) }
 }
 
+// The advice speaks of the plate, or of a clue against him, only where one is hidden now.
+fn Model.expect_true(self, advice: Str) {
+  at_goal = @thing_at(@owner.goal())
+  if advice.starts_with("Not there") {
+    expect @gaze.seen_from(@owner.position).sight is :place(place) and @thing_at(place) == :plate
+    return
+  }
+
+  expect advice.starts_with("She's after the plate") == (at_goal == :plate)
+  expect (advice.starts_with("She's after") or advice.starts_with("There's a clue against you"))
+    == (at_goal is some(:plate | :paw_print | :collar))
+  if advice.starts_with("You're avoiding") {
+    expect Place.all.any(place => advice.contains(place.phrase) and @thing_at(place) == :plate)
+  }
+}
+
 // Plays drawn presses, many of them about as long as a wink, and compares the two in every tick.
 fn play_both(night: Night, seed: Int) -> Evening {
   var evening = Evening(night, seed), model = Model(evening), rng = random.new(seed)
@@ -118,6 +135,7 @@ fn play_both(night: Night, seed: Int) -> Evening {
     _ = evening.step(is_held)
     model.step(is_held)
     expect evening.notes == model.notes and evening.plate_position() == model.plate
+    model.expect_true(remarks.advice(evening))
     expect evening.gaze == model.gaze and evening.owner == model.owner
     expect evening.is_over() or Place.all.all(place => {
       evening.hidden_at(place) == model.thing_at(place)
