@@ -264,8 +264,6 @@ pub proof fn a_star_means_he_lasted(evening: Evening) {
   require evening.is_over()
   claim (stars_for(evening.notes) >= 1)
     == (evening.now == evening.night.bedtime and not evening.is_caught())
-
-  caught_means_plate_was_found(evening)
 }
 
 // The mind that she'd have if the deal were thrown away unseen.
