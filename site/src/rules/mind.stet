@@ -32,11 +32,15 @@ pub data Lead {
   has_seen_freeze: Bool = false,
   ticks_ignored: Ignored = 0,
   is_searched: Bool = false,
-} where staring > 0 or not has_seen_freeze
+  // Whether she has seen his eyes slow on it since she last searched it.
+  is_reopened: Bool = false,
+} where (staring > 0 or not has_seen_freeze) and (is_searched or not is_reopened)
 
-// Once she has searched a place, she doesn't care that the dog ignores it.
+// Once she has searched a place, she doesn't care that the dog ignores it, until it's reopened.
+pub fn Lead.is_settled(self) -> Bool { @is_searched and not @is_reopened }
+
 pub fn Lead.avoiding(self) -> Int {
-  if @is_searched { 0 } else { max(@ticks_ignored - ticks_before_avoiding_shows, 0) }
+  if @is_settled() { 0 } else { max(@ticks_ignored - ticks_before_avoiding_shows, 0) }
 }
 
 pub fn Lead.suspicion(self) -> Int { @hunch + @staring + @avoiding() }
@@ -49,7 +53,7 @@ pub fn Lead.reason(self) -> Reason {
 
   // The reason that she gives is the stronger one, and she owns up to any long stare or avoidance.
   claim if result is :staring | :lingering { @staring >= @avoiding() }
-  claim if result == :avoiding { not @is_searched and @avoiding() > @staring }
+  claim if result == :avoiding { not @is_settled() and @avoiding() > @staring }
   claim if result == :hunch { @staring < 100 and @avoiding() < 100 }
 
   worth_mentioning = 100
@@ -75,7 +79,8 @@ fn Lead.ignored(self, ticks: Size = 1) -> Lead {
 fn Lead.after_seeing(self, place: Place, glimpse: Glimpse) -> Lead {
   if glimpse.sight != :place(place) { return @ignored() }
   has_seen_freeze = @has_seen_freeze or glimpse.pace == :frozen
-  Lead { ..@looked_at(glimpse.pace.interest), has_seen_freeze }
+  is_reopened = @is_reopened or (@is_searched and glimpse.pace == :lingering)
+  Lead { ..@looked_at(glimpse.pace.interest), has_seen_freeze, is_reopened }
 }
 
 pub type Mind { leads: [Lead; room.place_count], pub readonly doubt: Doubt = 0 }
@@ -196,7 +201,8 @@ pub fn Mind.will_be_set_on(
 
 // What her suspicion of a place should come to. It's kept apart from the code that it checks.
 spec fn held_against(lead: Lead) -> Int {
-  is_avoided = not lead.is_searched and lead.ticks_ignored > ticks_before_avoiding_shows
+  does_avoiding_count = not lead.is_searched or lead.is_reopened
+  is_avoided = does_avoiding_count and lead.ticks_ignored > ticks_before_avoiding_shows
   for_avoiding = if is_avoided { lead.ticks_ignored - ticks_before_avoiding_shows } else { 0 }
   lead.hunch + lead.staring + for_avoiding
 }
@@ -234,10 +240,10 @@ pub fn a_stare_draws_her(edit mind: Mind, place: Place, from: Position) -> Bool 
 // If he avoids just one place for long enough, she goes there from anywhere in the room, however
 // hard he stares at the others.
 pub proof fn avoiding_draws_her(mind: Mind, place: Place, from: Position) {
-  require not mind.lead(place).is_searched and mind.lead(place).ticks_ignored >= 1300
+  require not mind.lead(place).is_settled() and mind.lead(place).ticks_ignored >= 1300
   require every other: Place { mind.lead(other).hunch <= mind.lead(place).hunch + 50 }
   require every other: Place {
-    other == place or mind.lead(other).is_searched or mind.lead(other).ticks_ignored <= 450
+    other == place or mind.lead(other).is_settled() or mind.lead(other).ticks_ignored <= 450
   }
 
   claim mind.prime_place(from) == place

@@ -55,6 +55,50 @@ test "a searched place can be ignored safely, but a stare brings her back" {
   expect mind.lead(:cat).suspicion() == 600
 }
 
+// She has searched the sofa, and then seen it ignored for as long as she can count.
+fn done_with_the_sofa() -> Mind {
+  var mind = open_mind()
+  mind.rule_out(:sofa)
+  _ = watch_for(edit mind, 2000, :owner)
+  mind
+}
+
+test "one tick of slow eyes reopens a searched place, and its avoidance starts from nothing" {
+  var mind = done_with_the_sofa()
+  _ = watch_for(edit mind, 1, :place(:sofa), pace: :lingering)
+  _ = watch_for(edit mind, 450, :owner)
+  expect mind.lead(:sofa).suspicion() == 100
+  _ = watch_for(edit mind, 150, :owner)
+  expect mind.lead(:sofa).suspicion() == 250 and mind.lead(:sofa).reason() == :avoiding
+
+  // A look clears the avoidance, but leaves the place open.
+  _ = watch_for(edit mind, 1, :place(:sofa), pace: :drifting)
+  expect mind.lead(:sofa).avoiding() == 0
+  _ = watch_for(edit mind, 2000, :owner)
+  expect mind.lead(:sofa).suspicion() == 1000
+}
+
+test "only slow eyes on the place itself reopen it" (glimpse: Glimpse) {
+  var mind = done_with_the_sofa()
+  _ = mind.watch(glimpse)
+  _ = watch_for(edit mind, 500, :owner)
+  is_slow_on_it = glimpse == Glimpse { sight: :place(:sofa), pace: :lingering }
+  expect mind.lead(:sofa).avoiding() == if is_slow_on_it { 50 } else { 0 }
+}
+
+test "each search settles a place, whatever went before, and it can then be reopened again" {
+  var mind = open_mind()
+  _ = watch_for(edit mind, 1, :place(:sofa), pace: :lingering)
+  for hunch in [100, 33, 11] {
+    mind.rule_out(:sofa)
+    _ = watch_for(edit mind, 500, :owner)
+    expect mind.lead(:sofa).suspicion() == hunch
+    _ = watch_for(edit mind, 1, :place(:sofa), pace: :lingering)
+    _ = watch_for(edit mind, 500, :owner)
+    expect mind.lead(:sofa).suspicion() == hunch + 50
+  }
+}
+
 test "she finds him shifty if he won't meet her eye, and a look now and then prevents it" {
   var shifty = open_mind(), honest = open_mind()
   expect watch_for(edit shifty, 800, :place(:cat)) == 0

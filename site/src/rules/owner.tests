@@ -75,3 +75,15 @@ test "one tick of frozen eyes on the way turns the lingering that she remembers 
   expect owner.mind.lead(:armchair).staring == 5 and owner.reason() == :staring
   expect run(edit owner, 600, eye_contact) == [:search(:armchair, :staring)]
 }
+
+test "slow eyes reopen a place only if she's watching, and her warning isn't watching" {
+  for attention in Attention.all {
+    // Her search of the armchair ends in tick 650.
+    var owner = new_owner()
+    expect run(edit owner, 650, eye_contact) == [:search(:armchair, :hunch)]
+    while owner.attention != attention { _ = run(edit owner, 1, eye_contact) }
+    _ = run(edit owner, 1, Glimpse { sight: :place(:armchair), pace: :lingering })
+    _ = run(edit owner, 1600, eye_contact)
+    expect (owner.mind.lead(:armchair).avoiding() > 0) == (attention == :looking)
+  }
+}
