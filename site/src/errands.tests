@@ -1,4 +1,5 @@
-// Winks and errands, as the player sees them. Times are in milliseconds from "Act natural".
+// Winks, errands and her second thoughts, as the player sees them. Times are in milliseconds from
+// "Act natural".
 import test_tabs { BrowserTab, css, wait }
 import ./playing { begin }
 import ./rules/night { Night }
@@ -295,4 +296,83 @@ test "a tap that's over between two frames is a wink too, unless she's watching 
   expect game.card("cat") == "Blames cat"
   game.tab.press("space")
   expect game.card("cat") == "Ready"
+}
+
+// A press that's held from this time until the birthday cake's bedtime.
+fn to_the_end(from: Int) -> (Int, Int) { (from, 80_000) }
+
+fn Game.has_purple(self, name: Str) -> Bool {
+  style = @tab.attribute(css(".place-{name} .avoiding"), "style") else panic("there's no such bar")
+  width = style.cut(':').1?.cut('%').0.trim().to_float() else panic("it has no width")
+  width > 0.0
+}
+
+// Plays on to this time, or until the board goes, and checks this bar in every frame.
+fn Game.expect_no_purple(edit self, name: Str, until: Int = 90_000) {
+  while @now < until and @tab.count(css(".places")) == 1 {
+    expect not @has_purple(name)
+    @play_until(@now + 100)
+  }
+}
+
+fn Game.stars(self) -> Int { @tab.count(css(".goals .won")) }
+
+test "she comes back to the plate's new place, if he slows on it and then avoids it" {
+  set_time_limit(120s)
+  var game = Game(:birthday, 38, [tap(100), tap(7100), to_the_end(17_000)])
+  game.expect_no_purple("plant", until: 24_100)
+  game.play_until(27_000)
+  expect game.has_purple("plant")
+  expect game.tab.texts(css(".advice"))
+    == ["You're avoiding the plant. Drift past it while she's watching."]
+  game.play_until(69_000)
+  expect game.tab.texts(css(".speech")) == ["I'll try the plant again."]
+  expect game.her_lines().last()
+    == "8:13 Biscuit wouldn't look at the plant. I found the cake plate, licked clean."
+  expect game.heading() == "Caught at 8:13" and game.stars() == 0
+}
+
+test "drifting past a reopened place clears its avoidance" {
+  set_time_limit(120s)
+  var game = Game(:birthday, 38, [tap(100), tap(7100), (17_000, 27_000)])
+  game.play_until(27_000)
+  expect game.has_purple("plant")
+  game.play_until(31_000)
+  expect not game.has_purple("plant")
+  _ = game.her_lines()
+  expect game.heading() == "Bedtime" and game.stars() == 1
+}
+
+test "the plate's new place stays settled if his eyes never slow on it" {
+  set_time_limit(120s)
+  var game = Game(:birthday, 38, [tap(100), tap(7100), to_the_end(10_000)])
+  game.expect_no_purple("plant")
+  expect game.heading() == "Bedtime" and game.stars() == 1
+}
+
+test "a place that the plate is only carried past is reopened, until she searches it again" {
+  set_time_limit(120s)
+  var game = Game(:birthday, 30, [tap(100), tap(7200), (9500, 13_500), to_the_end(16_000)])
+  game.expect_no_purple("plant", until: 27_000)
+  expect game.card("sofa") == "Searched" and game.has_purple("sofa")
+  game.expect_no_purple("plant", until: 70_000)
+  expect game.tab.texts(css(".places li:has(.lens) b")) == ["Sofa"]
+  game.expect_no_purple("plant", until: 79_000)
+  expect not game.has_purple("sofa")
+  game.expect_no_purple("plant")
+  expect game.her_lines().filter(line => line.contains("the sofa"))
+    == ["7:12 I had a hunch about the sofa. I found the cake ribbon, clawed to shreds."]
+  expect game.heading() == "Bedtime" and game.stars() == 1
+}
+
+test "neither a stare nor a hairball reopens a place" {
+  set_time_limit(120s)
+  var game = Game(:carrot, 8, [tap(8500), tap(12_500), (13_800, 14_600), to_the_end(15_400)])
+  game.expect_no_purple("armchair", until: 20_000)
+  expect game.card("armchair") == "Blames cat"
+  game.expect_no_purple("armchair")
+  lines = game.her_lines()
+  expect not lines.any(line => line.contains("hairball"))
+  expect lines.last()
+    == "7:57 Biscuit wouldn't look at the piano. I found the cake plate, licked clean."
 }
