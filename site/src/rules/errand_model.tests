@@ -1,5 +1,6 @@
 // A plain model of winks, errands and searches, which drawn games are compared with. It keeps every
 // tick's press, and works out a helper's timetable in advance. Its owner never hears of an errand.
+// It also keeps its own count of how long each place has been avoided.
 import random
 import ./evening { Evening }
 import ./gaze { Gaze }
@@ -28,6 +29,9 @@ type Model {
   owner: Owner,
   things: Map<Place, Item>,
   plate: Int,
+  // The ticks for which she has seen each place ignored. A place has none while it doesn't count.
+  ignored: Map<Place, Int> = Map.of(Place.all, place => (place, 0)),
+  reopened: List<Place> = [],
   ticks: List<Tick> = [],
   notes: List<Note> = [],
   ready: Place? = none,
@@ -90,12 +94,31 @@ fn Model.keep_to_timetable(edit self, now: Int) {
   @plate = times.source.middle + (times.target.middle - times.source.middle).clamp(-gone, gone)
 }
 
+fn Model.watch(edit self, sight: Sight, is_slowed: Bool) {
+  for place in Place.all {
+    if @ignored.get(place) is some(ticks) {
+      @ignored[place] = if sight == :place(place) { 0 } else { ticks + 1 }
+    } else if sight == :place(place) and is_slowed {
+      @ignored[place] = 0
+      @reopened.push(place)
+    }
+  }
+}
+
+fn Model.purple(self, place: Place) -> Int {
+  ticks = @ignored.get(place) else return 0
+  (ticks - 450).clamp(0, 900)
+}
+
 fn Model.step(edit self, is_held: Bool) {
   now = @ticks.size + 1
   is_watched = @owner.attention == :looking
+  is_slowed = not is_held and (@gaze.position - @plate).abs() <= 600
   @gaze.step(is_held, @night.tempo.gaze, @plate)
   @keep_to_timetable(now)
+  if is_watched { @watch(@gaze.seen_from(@owner.position).sight, is_slowed) }
   finding = @owner.step(@gaze.seen_from(@owner.position), @night.tempo)
+  if finding is some(:search(place, _)) { @ignored.swap_remove(place) }
   @ticks.push(Tick { is_held, is_watched, sight: @gaze.seen_from(@owner.position).sight })
   if finding == :shiftiness { @notes.push(Note { tick: now, clue: :shiftiness }) }
   if finding is some(:search(place, reason)) and @thing_at(place) is some(item) {
@@ -123,7 +146,7 @@ fn Model.expect_true(self, advice: Str) {
 }
 
 // Plays drawn presses, many of them about as long as a wink, and compares the two in every tick.
-fn play_both(night: Night, seed: Int) -> Evening {
+fn play_both(night: Night, seed: Int) -> Model {
   var evening = Evening(night, seed), model = Model(evening), rng = random.new(seed)
   var is_held = false, next_change = 0
   while not evening.is_over() {
@@ -137,13 +160,14 @@ fn play_both(night: Night, seed: Int) -> Evening {
     expect evening.notes == model.notes and evening.plate_position() == model.plate
     model.expect_true(remarks.advice(evening))
     expect evening.gaze == model.gaze and evening.owner == model.owner
+    expect Place.all.all(place => evening.owner.mind.lead(place).avoiding() == model.purple(place))
     expect evening.is_over() or Place.all.all(place => {
       evening.hidden_at(place) == model.thing_at(place)
         and evening.errand.is_ready_at(place) == (model.ready == place)
     })
   }
 
-  evening
+  model
 }
 
 test "a game of drawn presses goes as the model says" (night: Night, seed: u16) {
@@ -151,16 +175,22 @@ test "a game of drawn presses goes as the model says" (night: Night, seed: u16) 
   _ = play_both(night, seed)
 }
 
-test "between them, such games have her find what each helper left, and the plate that was moved" {
+test "between them, such games have her find all that the helpers leave, and reopen all the furniture" {
   set_time_limit(120s)
-  var finds = Set<Item>()
+  var finds = Set<Item>(), reopened = Set<Place>()
   for seed in 0..60 {
-    evening = play_both(:wedding, seed)
-    for note in evening.notes {
+    model = play_both(:wedding, seed)
+    for place in model.reopened { reopened.add(place) }
+    for note in model.notes {
       :found(item, place, _) = note.clue else continue
       if Evening(:wedding, seed).hidden_at(place) != item { finds.add(item) }
     }
   }
 
   expect finds.size == 3 and finds.has(:hairball) and finds.has(:bib) and finds.has(:plate)
+  expect room.furniture.all(place => reopened.has(place))
+}
+
+test "a helper's own place can be reopened too, as the plate is carried past it" {
+  expect play_both(:birthday, 127).reopened == [:toddler, :piano]
 }
