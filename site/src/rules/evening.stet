@@ -134,6 +134,19 @@ pub fn Evening.step(edit self, is_held: Bool) -> Finding? {
       == owner_after_step(old @owner, @gaze.seen_from(old @owner.position), @night.tempo)
   }
 
+  // A searched place is reopened when she sees his eyes slow on it, until she next searches it.
+  claim every place: Place {
+    (before, after) = (old @owner.mind.lead(place), @owner.mind.lead(place))
+    is_just_searched = result is some(:search(searched, _)) and searched == place
+    sees_them_slow = old @owner.attention == :looking
+      and not old @is_over()
+      and @glimpse() == Glimpse { sight: :place(place), pace: :lingering }
+    after.is_searched == (before.is_searched or is_just_searched)
+      and after.is_reopened
+        == (not is_just_searched
+          and (before.is_reopened or (before.is_searched and sees_them_slow)))
+  }
+
   // A helper that's away moves before her search ends.
   spec moved = if old @is_over() {
     (old @errand, old @stash)
@@ -253,6 +266,56 @@ pub fn she_saw_any_stare(night: Night, seed: Int, presses: [Bool], place: Place)
 fn has_noted_stare_at(notes: [Note], place: Place) -> Bool {
   notes.any(note => note.clue is :found(_, at, :staring) and at == place)
 }
+
+// However the button is pressed, a searched place is reopened just if she has watched his eyes slow
+// on it since her last search there. Otherwise, avoiding it counts for nothing.
+pub fn only_slow_eyes_reopen(night: Night, seed: Int, inputs: [Input], place: Place) -> Bool {
+  claim result
+
+  var evening = Evening(night, seed), is_searched = false, has_slowed_since = false
+  for input in inputs {
+    invariant evening.owner.mind.lead(place).is_searched == is_searched
+    invariant evening.owner.mind.lead(place).is_reopened == has_slowed_since
+
+    if input.has_tapped { evening.let_go_between_ticks() }
+    is_watching = evening.owner.attention == :looking and not evening.is_over()
+    finding = evening.step(input.is_held)
+    is_slow_on_it = evening.glimpse() == Glimpse { sight: :place(place), pace: :lingering }
+    if is_searched and is_watching and is_slow_on_it { has_slowed_since = true }
+    if finding is some(:search(searched, _)) and searched == place {
+      is_searched = true
+      has_slowed_since = false
+    }
+  }
+
+  lead = evening.owner.mind.lead(place)
+  lead.is_reopened == has_slowed_since
+    and (not is_searched or has_slowed_since or lead.suspicion() == lead.hunch + lead.staring)
+}
+
+// However the button is pressed, no place is reopened before the toddler has picked up the plate.
+pub fn only_a_moved_plate_reopens(night: Night, seed: Int, inputs: [Input], place: Place) -> Bool {
+  claim result
+
+  var evening = Evening(night, seed), has_moved = false
+  for input in inputs {
+    // His eyes slow only where the plate was dealt, and a search there ends the game.
+    invariant has_moved or evening.errand.carried_plate() is none
+    invariant has_moved
+      or evening.is_caught()
+      or not evening.owner.has_searched(evening.stash.evidence)
+    invariant has_moved or not evening.owner.mind.lead(place).is_reopened
+
+    if input.has_tapped { evening.let_go_between_ticks() }
+    _ = evening.step(input.is_held)
+    if evening.errand.carried_plate() is not none { has_moved = true }
+  }
+
+  has_moved or not evening.owner.mind.lead(place).is_reopened
+}
+
+// What the player does in a tick, and whether a tap came and went just before it.
+pub data Input { has_tapped: Bool, is_held: Bool }
 
 // The game ends early just when the plate is in her notes.
 pub proof fn caught_means_plate_was_found(evening: Evening) {

@@ -37,9 +37,12 @@ pub data Lead {
 } where (staring > 0 or not has_seen_freeze) and (is_searched or not is_reopened)
 
 // Once she has searched a place, she doesn't care that the dog ignores it, until it's reopened.
-pub fn Lead.is_settled(self) -> Bool { @is_searched and not @is_reopened }
+fn Lead.is_settled(self) -> Bool { @is_searched and not @is_reopened }
 
 pub fn Lead.avoiding(self) -> Int {
+  // Avoiding a reopened place counts just as it does for an unsearched one.
+  claim result == held_against(self) - @hunch - @staring
+
   if @is_settled() { 0 } else { max(@ticks_ignored - ticks_before_avoiding_shows, 0) }
 }
 
@@ -120,6 +123,13 @@ pub fn Mind.watch(edit self, glimpse: Glimpse) -> Bool {
       == (@lead(place).staring > 0 and (is_frozen_on_it or old @lead(place).has_seen_freeze))
   }
 
+  // Only slow eyes that rest on a searched place reopen it, and no look settles it again.
+  claim every place: Place {
+    is_slow_on_it = glimpse == Glimpse { sight: :place(place), pace: :lingering }
+    @lead(place).is_reopened
+      == (old @lead(place).is_reopened or (old @lead(place).is_searched and is_slow_on_it))
+  }
+
   // Watching leaves her hunches alone, and is no substitute for a search.
   claim every place: Place { @lead(place).hunch == old @lead(place).hunch }
   claim every place: Place { @lead(place).is_searched == old @lead(place).is_searched }
@@ -147,7 +157,7 @@ pub fn Mind.watch(edit self, glimpse: Glimpse) -> Bool {
 
 // A search settles most of what she held against a place, but a new stare can bring her back.
 pub fn Mind.rule_out(edit self, place: Place) {
-  claim @lead(place).is_searched
+  claim @lead(place).is_searched and not @lead(place).is_reopened
   claim @lead(place).staring == 0 and @lead(place).hunch <= old @lead(place).hunch / 2
   claim every other: Place { other == place or @lead(other) == old @lead(other) }
   claim @doubt == old @doubt
