@@ -105,7 +105,19 @@ pub fn Evening.hidden_at(self, place: Place) -> Item? {
   if @errand.is_away_from(place) { none } else { @stash.item_at(place) }
 }
 
+// The plate is in the place that hides it, or else it's wherever the toddler has got to. This is
+// kept apart from the code that it checks.
+spec fn Evening.is_plate_at(self, position: Position) -> Bool {
+  if @stash.has(:plate) {
+    any place in Place.all { @stash.item_at(place) == :plate and place.middle == position }
+  } else {
+    @errand is :away(outing) and outing.helper == :toddler and outing.position == position
+  }
+}
+
 pub fn Evening.plate_position(self) -> Position {
+  claim has_plate(@notes) or @is_plate_at(result)
+
   @errand.carried_plate() else @stash.evidence.middle
 }
 
@@ -126,6 +138,14 @@ pub fn Evening.step(edit self, is_held: Bool) -> Finding? {
   claim if not old @is_over() { is_held == (@gaze.position == old @gaze.position) }
   claim if not old @is_over() {
     @gaze == gaze_after_step(old @gaze, is_held, @night.tempo.gaze, old @plate_position())
+  }
+
+  // Free eyes slow down just when they're within 600 mm of the plate, even while it's being
+  // carried.
+  claim every plate: Position {
+    if not old @is_over() and not is_held and old @is_plate_at(plate) {
+      (@gaze.pace == :lingering) == (plate - 600 <= old @gaze.position <= plate + 600)
+    }
   }
 
   // All that the owner is shown is where the eyes now are and how they're moving.
