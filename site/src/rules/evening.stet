@@ -270,8 +270,10 @@ pub fn she_saw_any_stare(night: Night, seed: Int, presses: [Bool], place: Place)
 
   var evening = Evening(night, seed), has_seen_it = false
   for is_held in presses {
-    // Until she has seen it, no stare gets into her mind, and so none gets into her notes.
+    // Until she has seen it, no stare gets into her mind.
     invariant has_seen_it or not evening.owner.recalls_stare_at(place)
+
+    // And so none gets into her notes.
     invariant has_seen_it or not has_noted_stare_at(evening.notes, place)
 
     is_watching = evening.owner.attention == :looking and not evening.is_over()
@@ -295,6 +297,8 @@ pub fn only_slow_eyes_reopen(night: Night, seed: Int, inputs: [Input], place: Pl
   var evening = Evening(night, seed), is_searched = false, has_slowed_since = false
   for input in inputs {
     invariant evening.owner.mind.lead(place).is_searched == is_searched
+
+    // What she has in mind keeps step with what an onlooker would have seen.
     invariant evening.owner.mind.lead(place).is_reopened == has_slowed_since
 
     if input.has_tapped { evening.let_go_between_ticks() }
