@@ -38,6 +38,8 @@ fn Game.follow_card(edit self, name: Str) -> List<Text> {
   said
 }
 
+fn Game.advice(self) -> Text { @tab.texts(css(".advice")).join("") }
+
 fn Game.heading(self) -> Text {
   @tab.texts(css("h1")).join("").cut_text("Her notes").0.trim()
 }
@@ -375,4 +377,42 @@ test "neither a stare nor a hairball reopens a place" {
   expect not lines.any(line => line.contains("hairball"))
   expect lines.last()
     == "7:57 Biscuit wouldn't look at the piano. I found the cake plate, licked clean."
+}
+
+const frame_them =
+  "Freeze on something that blames the cat or the toddler, and let her see you stare."
+
+const keep_her_busy =
+  "No hidden clue blames the others. Freeze on a searched place to keep her busy."
+
+test "once she has found all that blames the others, he's told to keep her busy" {
+  set_time_limit(120s)
+  var game = Game(:wedding, 67, [
+    (1900, 2900), (9300, 9500), (13_600, 22_600), tap(29_000), (35_700, 36_700), (37_100, 46_100),
+  ])
+  game.play_until(30_000)
+  expect game.card("curtains") == "Blames cat" and game.advice() == frame_them
+  game.play_until(47_300)
+  expect game.tab.texts(css(".places small")).sorted().join(", ")
+    == "Blames you, Blames you, Searched, Searched, Searched, Searched, The plate!"
+  expect game.advice() == keep_her_busy
+  game.play_until(49_000)
+  expect game.advice() == "She's after the plate! Let her see you stare at something else."
+}
+
+test "the advice counts a ready helper's clue and a hairball, but not the clue of one that's away" {
+  set_time_limit(120s)
+  var game = Game(:wedding, 46, [
+    (6600, 10_400), (16_600, 28_300), (31_900, 41_000), (44_900, 51_100), (54_700, 60_400),
+    tap(60_800), tap(64_300),
+  ])
+  game.play_until(63_000)
+  expect game.card("cat") == "Ready" and game.card("sofa") == "Searched"
+  expect not game.tab.texts(css(".places small")).any(it => it is "Blames cat" | "Blames toddler")
+  expect game.advice() == frame_them
+  game.play_until(65_000)
+  expect game.card("cat") == "Away" and game.advice() == keep_her_busy
+  game.play_until(66_000)
+  expect game.card("cat") == "Away" and game.card("sofa") == "Blames cat"
+  expect game.advice() == frame_them
 }
