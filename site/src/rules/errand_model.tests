@@ -129,7 +129,7 @@ fn Model.step(edit self, is_held: Bool) {
   if @winked_at() is some(place) { @wink(place) }
 }
 
-// The advice speaks of the plate, or of a clue against him, only where one is hidden now.
+// Whatever the advice speaks of is there now. A line that isn't known here fails the test.
 fn Model.expect_true(self, advice: Str) {
   at_goal = @thing_at(@owner.goal())
   if advice.starts_with("Not there") {
@@ -142,6 +142,20 @@ fn Model.expect_true(self, advice: Str) {
     == (at_goal is some(:plate | :paw_print | :collar))
   if advice.starts_with("You're avoiding") {
     expect Place.all.any(place => advice.contains(place.phrase) and @thing_at(place) == :plate)
+  } else if advice.starts_with("You look shifty") {
+    expect @owner.mind.doubt > 400
+  } else if at_goal is not some(:plate | :paw_print | :collar) {
+    @expect_something_to_freeze_on(advice)
+  }
+}
+
+fn Model.expect_something_to_freeze_on(self, advice: Str) {
+  things = Place.all.filter_map(place => @thing_at(place))
+  if things.any(thing => thing is not :plate | :paw_print | :collar) {
+    expect advice.starts_with("Freeze on something that blames the cat or the toddler")
+  } else {
+    expect advice.starts_with("No hidden clue blames the others. Freeze on a searched place")
+    expect Place.all.any(place => @owner.has_searched(place) and not @things.has(place))
   }
 }
 

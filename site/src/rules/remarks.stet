@@ -64,6 +64,16 @@ fn about_gaze(evening: Evening) -> Text {
 
 // The most pressing thing for the player to do.
 pub fn advice(evening: Evening) -> Text {
+  // He's sent after a clue against the others only while there's one for her to find, and is told
+  // that there's none only when that's so. A helper that's away has its own clue with it.
+  spec is_one_hidden = any place in Place.all {
+    evening.stash.item_at(place)?.suspect is some(:cat | :toddler)
+      and not (evening.errand is :away(outing) and outing.helper.home == place)
+  }
+
+  claim if result.starts_with("Freeze on something") { is_one_hidden }
+  claim if result.starts_with("No hidden clue") { not is_one_hidden }
+
   owner = evening.owner
   if evening.glimpse().sight is :place(place)
       and evening.hidden_at(place) == :plate
@@ -86,6 +96,8 @@ pub fn advice(evening: Evening) -> Text {
 }
 
 fn how_to_lure_her(evening: Evening) -> Text {
+  claim result.starts_with("She's after") or result.starts_with("There's a clue")
+
   goal = evening.owner.goal()
   is_plate = evening.hidden_at(goal) == :plate
   decoys = Place.all.filter(place => not would_incriminate(evening, place))
