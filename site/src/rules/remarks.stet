@@ -92,7 +92,11 @@ pub fn advice(evening: Evening) -> Text {
     return "You look shifty. Hold your gaze on her while she's watching."
   }
 
-  "Freeze on something that blames the cat or the toddler, and let her see you stare."
+  if Place.all.any(place => would_frame(evening, place)) {
+    return "Freeze on something that blames the cat or the toddler, and let her see you stare."
+  }
+
+  "No hidden clue blames the others. Freeze on a searched place to keep her busy."
 }
 
 fn how_to_lure_her(evening: Evening) -> Text {
@@ -115,4 +119,8 @@ fn how_to_lure_her(evening: Evening) -> Text {
 
 fn would_incriminate(evening: Evening, place: Place) -> Bool {
   evening.hidden_at(place)?.suspect == :dog
+}
+
+fn would_frame(evening: Evening, place: Place) -> Bool {
+  evening.hidden_at(place) is some(item) and item.suspect != :dog
 }
