@@ -1,0 +1,73 @@
+// What Space does at each stage of a game, wherever the focus is.
+import test_tabs { BrowserTab, css, wait }
+import ./playing { begin, hold_button }
+
+with test_tabs
+
+// The sound is turned on while nothing can be saved, which adds the notice's button to the page.
+fn begin_with_a_notice(room: Int) -> BrowserTab {
+  tab = begin(room: room)
+  tab.set_storage_full(true)
+  tab.click("Turn sound on")
+  tab
+}
+
+// Taps Space on each of the page's buttons, and fails if one of them is worked.
+fn expect_only_the_eyes(tab: BrowserTab, buttons: [Str], is_running: Bool) {
+  expect tab.count(css("button:enabled")) == buttons.size
+  for button in buttons {
+    tab.focus(button)
+    tab.key_down("space")
+    expect tab.attribute(css(".hold"), "aria-pressed") == "{is_running}"
+    tab.key_repeat("space")
+    tab.key_up("space")
+    expect tab.attribute(css(".hold"), "aria-pressed") == "false"
+    expect buttons.all(it => tab.is_visible(it)) and tab.count(css("dialog")) == 0
+  }
+}
+
+test "while the clock runs, Space works only the eyes, whichever button has the focus" {
+  set_time_limit(120s)
+  tab = begin_with_a_notice(1)
+  expect_only_the_eyes(tab, [hold_button, "Turn sound off", "Pause", "Dismiss"], true)
+}
+
+table Ending | room: Int | is_held: Bool | time: Duration | words: Str {
+  caught     | 1         | false         | 13_800ms       | "The PLATE! Biscuit!"
+  bedtime    | 18        | true          | 70_100ms       | "Right. Bedtime, all of you."
+}
+
+test "from the end of a game until her report, Space does nothing" (ending: Ending) {
+  set_time_limit(120s)
+  tab = begin_with_a_notice(ending.room)
+  if ending.is_held { tab.key_down("space") }
+  wait(ending.time)
+  expect tab.texts(css(".speech")) == [ending.words]
+  if ending.is_held { tab.key_up("space") }
+  expect_only_the_eyes(tab, ["Turn sound off", "Dismiss"], false)
+
+  // Nor does a press that lasts into her report.
+  tab.focus("Turn sound off")
+  tab.key_down("space")
+  wait(3s)
+  tab.key_repeat("space")
+  tab.key_up("space")
+  tab.click("Play again")
+  expect tab.is_visible("Turn sound off")
+}
+
+test "Space works the buttons in the briefing, the pause and the report" {
+  set_time_limit(120s)
+  tab = begin_with_a_notice(1)
+  tab.press("escape")
+  tab.press_in("Dismiss", "space")
+  expect not tab.is_visible("Dismiss")
+  tab.press_in("Start again", "space")
+  tab.press_in("Turn sound off", "space")
+  expect tab.is_visible("Turn sound on")
+  tab.press_in("Act natural", "space")
+  wait(17s)
+  tab.press_in("Play again", "space")
+  tab.press_in("All cakes", "space")
+  expect tab.is_visible("Which cake was it?")
+}
