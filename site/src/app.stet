@@ -1,4 +1,5 @@
 // Who Ate the Cake: a one-button game about a guilty dog's wandering eyes.
+import notices { Notices }
 import ./board { Board, hear_key }
 import ./game
 import ./records
@@ -24,17 +25,21 @@ view Page() {
       :report => <Report evening={game.evening} diary={game.diary}/>
       else => <Board/>
     }
+    // Left to itself, Stet puts a notice outside <main>, where its button would take Space.
+    if game.owns_space { <Notices status class="notices light"/> }
   </main>
 }
 
 fn key_down(event: KeyEvent) {
   hear_key(event)
-  if game.phase != :playing or event.repeat { return }
-  if event.key == "Escape" { game.pause() }
-  if event.key is " " | "Escape" { event.prevent_default() }
+  if event.key == " " and game.owns_space { event.prevent_default() }
+  if event.key == "Escape" and game.phase == :playing and not event.repeat {
+    game.pause()
+    event.prevent_default()
+  }
 }
 
 fn key_up(event: KeyEvent) {
-  if game.phase == :playing and event.key == " " { event.prevent_default() }
+  if event.key == " " and game.owns_space { event.prevent_default() }
   game.release(:key(event.key))
 }

@@ -25,6 +25,10 @@ var pressers = Set<Presser>()
 
 pub live is_held = @pressers.size > 0
 
+// Whether Space is kept from the page's buttons. Nobody can stop tapping at the very moment that a
+// game ends, so this lasts until her report.
+pub live owns_space = @phase is :playing | :over
+
 // Only the board hears a pointer let go, so one that outlasted it would press the button for good.
 tested claim @phase is :briefing | :playing | :paused
   or @pressers.all(presser => presser is :key(_))

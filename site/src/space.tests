@@ -37,8 +37,9 @@ table Ending | room: Int | is_held: Bool | time: Duration | words: Str {
   bedtime    | 18        | true          | 70_100ms       | "Right. Bedtime, all of you."
 }
 
-test "from the end of a game until her report, Space does nothing" (ending: Ending) {
+test "from the end of a game until her report, Space does nothing" {
   set_time_limit(120s)
+  ending = each(Ending.caught, Ending.bedtime)
   tab = begin_with_a_notice(ending.room)
   if ending.is_held { tab.key_down("space") }
   wait(ending.time)
