@@ -22,7 +22,7 @@ main { background: var(--night); display: flex; min-height: 100dvh; color: var(-
 
 dialog { background: var(--panel); color: var(--paper); }
 h1, h2 { font-family: var(--font-heading); }
-button:not([class]), button[class=""] { background: #4f4061; }
+:is(dialog footer, .next-steps) > button:not(.primary) { background: #4f4061; }
 
 @media (prefers-reduced-motion: reduce) {
   *, ::before, ::after { animation: none !important; transition: none !important; }
