@@ -1,4 +1,4 @@
-import test_tabs { BrowserTab, css, open_tab }
+import test_tabs { BrowserTab, css, open_tab, wait }
 import ./playing { first_cake, hold_button }
 
 fn is_in_window(tab: BrowserTab, target: Str, width: Int, height: Int) -> Bool {
@@ -7,6 +7,22 @@ fn is_in_window(tab: BrowserTab, target: Str, width: Int, height: Int) -> Bool {
     and box.y >= 0.0
     and box.x + box.width <= F64(width)
     and box.y + box.height <= F64(height)
+}
+
+// Whether every match for `parts` lies wholly inside `whole`.
+fn are_inside(tab: BrowserTab, parts: Str, whole: Str) -> Bool {
+  outer = tab.bounding_box(css(whole))
+  not tab.overflows_horizontally(css(whole)) and tab.bounding_boxes(css(parts)).all(box => {
+    outer.x <= box.x
+      and outer.y <= box.y
+      and box.x + box.width <= outer.x + outer.width
+      and box.y + box.height <= outer.y + outer.height
+  })
+}
+
+fn are_apart(tab: BrowserTab, these: Str, those: Str) -> Bool {
+  others = tab.bounding_boxes(css(those))
+  tab.bounding_boxes(css(these)).all(box => not others.any(other => box.overlaps(other)))
 }
 
 test "the whole board fits on phones and laptops, with nothing to scroll to" with test_tabs {
@@ -72,4 +88,34 @@ test "the longest briefing fits on phones and laptops, and leaves the cards in v
     expect not tab.overflows_horizontally(css(".briefing"))
     expect not tab.bounding_box(css(".briefing")).overlaps(tab.bounding_box(css(".places")))
   }
+}
+
+test "in a small, wide window, the briefing, the heading, the advice and the counts are whole"
+    with test_tabs {
+  set_time_limit(120s)
+  (width, height) = each((640, 600), (540, 520))
+  tab = open_tab("/?room=1")
+  tab.resize(width, height)
+  tab.click(first_cake)
+  expect are_inside(tab, ".briefing :is(p, button)", ".briefing")
+  tab.click("Act natural")
+  wait(1s)
+  expect tab.texts(css("h1, .advice")) == [
+    "Who ate the sponge cake?",
+    "Freeze on something that blames the cat or the toddler, and let her see you stare.",
+  ]
+  expect is_in_window(tab, css("h1"), width, height)
+  expect is_in_window(tab, css(".advice"), width, height)
+  expect are_apart(tab, "h1, .advice", ".table, .clock, .legend")
+  expect are_inside(tab, ".count", ".case")
+}
+
+test "in a small, wide window, the longest briefing's buttons cover none of its words"
+    with test_tabs {
+  set_time_limit(120s)
+  tab = open_tab("/?room=1")
+  tab.resize(540, 520)
+  tab.click("Wedding cake, 0 of 3 stars")
+  expect are_apart(tab, ".briefing button", ".briefing :is(p, li)")
+  expect are_apart(tab, ".briefing", ".places")
 }
