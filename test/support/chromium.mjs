@@ -109,6 +109,10 @@ class Tab {
 
   playFor(seconds) { return this.run((milliseconds) => playFor(milliseconds), Math.round(seconds * 1000)); }
 
+  resize(width, height) {
+    return this.send("Emulation.setDeviceMetricsOverride", { width, height, deviceScaleFactor: 1, mobile: false });
+  }
+
   // Picks a cake by its position on the title, and waits for its briefing.
   async setUp(cake = 1) {
     await this.run((cake) => document.querySelector(`.cake:nth-child(${cake})`).click(), cake);
@@ -140,12 +144,12 @@ export async function withChromium(steps) {
   const chromium = spawn(process.env.CHROME_PATH ?? "chromium", flags, { stdio });
   const send = connect(chromium), closed = once(chromium, "close");
 
-  async function openTab({ theme, hasForcedColors = false, size: [width, height] = [1280, 800], room = 1 }) {
+  async function openTab({ theme, hasForcedColors = false, size = [1280, 800], room = 1 }) {
     const { browserContextId } = await send("Target.createBrowserContext");
     const { targetId } = await send("Target.createTarget", { url: "about:blank", browserContextId });
     const { sessionId } = await send("Target.attachToTarget", { targetId, flatten: true });
     const tab = new Tab((method, params) => send(method, params, sessionId));
-    await tab.send("Emulation.setDeviceMetricsOverride", { width, height, deviceScaleFactor: 1, mobile: false });
+    await tab.resize(...size);
     await tab.send("Emulation.setFocusEmulationEnabled", { enabled: true });
     await tab.send("Emulation.setEmulatedMedia", {
       features: [
