@@ -7,7 +7,7 @@ const smallest = [[320, 568], [540, 520], [568, 280]];
 
 // These include both sides of each size at which the layout changes.
 const widths = [320, 360, 430, 539, 540, 567, 568, 600, 640, 690, 736, 737, 800, 890, 1024, 1090, 1366, 1920];
-const heights = [280, 320, 390, 450, 512, 513, 520, 541, 567, 568, 601, 641, 691, 737, 900, 1200];
+const heights = [280, 320, 390, 450, 512, 513, 520, 541, 568, 569, 601, 641, 691, 774, 775, 1200];
 
 const sizes = widths
   .flatMap((width) => heights.map((height) => [width, height]))
@@ -77,6 +77,15 @@ await withChromium(async (openTab) => {
     assert.match(await tab.text(".advice"), /^Freeze on something/);
     await tryEverySize(tab);
   }
+
+  // This is her longest warning, and the button's other label.
+  const tab = await openTab({ theme: "light" });
+  await tab.setUp();
+  await tab.begin();
+  await tab.space("keyDown");
+  await tab.playFor(2.5);
+  assert.equal(await tab.text(".warning-light"), "She's turning round…");
+  await tryEverySize(tab);
 });
 
 for (const [fault, where] of faults) console.log(`${fault} at ${[...where].join(" ")}`);

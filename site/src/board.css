@@ -9,7 +9,7 @@
 
 .waiting :global(.figure *), .waiting :global(.helper *) { animation-play-state: paused; }
 
-header { display: flex; align-items: center; gap: 0.5rem; height: 2.75rem; margin-bottom: 0.4rem; }
+header { display: flex; align-items: center; gap: 0.5rem; min-height: 2.75rem; margin-bottom: 0.4rem; }
 h1 { margin: 0 auto 0 0; font-size: 1.4rem; }
 
 .clock { display: flex; align-items: center; gap: 0.7rem; white-space: nowrap; }
@@ -35,6 +35,7 @@ h1 { margin: 0 auto 0 0; font-size: 1.4rem; }
   gap: 0;
   place-content: center;
   width: 25%;
+  min-width: min-content;
   height: 21%;
   margin: 1rem;
   border: 0;
@@ -49,7 +50,7 @@ h1 { margin: 0 auto 0 0; font-size: 1.4rem; }
 .hold[aria-pressed="true"] { background: var(--stare); translate: 0 5px; box-shadow: 0 1px 0 #b98a12; }
 .hold:disabled { visibility: hidden; }
 
-.under { display: flex; align-items: center; justify-content: space-between; gap: 1rem; height: 2.6rem; }
+.under { display: flex; align-items: center; justify-content: space-between; gap: 1rem; min-height: 2.6rem; }
 .advice { margin: 0; font: italic 1.05rem / 1.15 var(--font-heading); }
 
 .briefing {
@@ -60,6 +61,7 @@ h1 { margin: 0 auto 0 0; font-size: 1.4rem; }
   display: grid;
   gap: 0.7rem;
   width: 31%;
+  min-width: min-content;
   padding: 1rem;
   border-radius: 1rem;
   background: var(--paper);
@@ -70,21 +72,31 @@ h1 { margin: 0 auto 0 0; font-size: 1.4rem; }
 .briefing div { display: grid; grid-template-columns: 1fr auto; gap: 0.5rem; }
 .briefing .ghost { color: var(--ink); background: #ecdcbd; }
 .briefing b { color: #b3261e; }
-.briefing.long { inset: auto 0.75rem 3.1rem; width: auto; grid-template-columns: minmax(0, 1fr) minmax(0, 2fr); gap: 0.4rem 1.2rem; padding-block: 0.7rem; }
+.briefing.long { inset: auto 0.75rem 3.1rem; width: auto; grid-template-columns: 1fr minmax(0, 2fr); gap: 0.4rem 1.2rem; padding-block: 0.7rem; }
 .errands { grid-area: 1 / 2 / 3; display: grid; gap: 0.25rem; align-content: center; margin: 0; padding: 0; font-size: 0.92rem; line-height: 1.25; list-style: none; }
 .errands li { margin: 0; }
 
-/* In a narrow window nothing covers the room, and the button fills the space under the thumb. */
-@media (max-width: 46rem) and (orientation: portrait) {
-  .board { display: flex; flex-direction: column; height: 100dvh; min-height: 34rem; max-height: 60rem; padding: 0.4rem; }
-  header { flex-wrap: wrap; height: auto; gap: 0 0.2rem; padding-inline: 0.2rem; }
+/* A small, wide window has the full layout, with smaller lettering to leave the heading its room. */
+@media (max-width: 46rem) and (height > 32rem) and (aspect-ratio > 19 / 20) {
+  h1 { font-size: 1.15rem; }
+  .clock progress { width: 4rem; }
+  .hold { margin: 0.6rem; }
+  .hold b { font-size: 1.15rem; }
+  .briefing.long { bottom: 3.6rem; }
+}
+
+/* In an upright window nothing covers the room, and the button fills the space under the thumb.
+   All but the room needs 25.5rem of the height, so a short window has a narrower board. */
+@media (max-width: 46rem) and (max-aspect-ratio: 19 / 20) {
+  .board { display: flex; flex-direction: column; width: min(100%, max(20rem, (100dvh - 25.5rem) * 2.125)); height: 100dvh; min-height: 34rem; max-height: 60rem; padding: 0.4rem; }
+  header { flex-wrap: wrap; gap: 0 0.2rem; padding-inline: 0.2rem; }
   h1 { font-size: 1.15rem; }
   .clock { order: 1; width: 100%; }
   .clock progress { flex: 1; }
 
   .table { flex: 1; grid-template: "top" auto "stage" auto "case" auto "hold" 1fr / minmax(0, 1fr); }
   .hold { grid-area: hold; width: 100%; height: auto; place-self: stretch; margin: 0 0 0.5rem; }
-  .under { flex-direction: column; justify-content: center; gap: 0.3rem; height: 4.2rem; text-align: center; }
+  .under { flex-direction: column; justify-content: center; gap: 0.3rem; min-height: 4.2rem; text-align: center; }
   .briefing { inset: auto 0.4rem 5rem; width: auto; }
   .briefing.long { inset: auto 0.4rem 0.4rem; grid-template-columns: minmax(0, 1fr); padding-inline: 0.7rem; }
   .briefing.long p { font-size: 0.95rem; line-height: 1.25; }
@@ -94,15 +106,15 @@ h1 { margin: 0 auto 0 0; font-size: 1.4rem; }
 /* On a phone that's held sideways, the room takes all the height that it can. */
 @media (max-height: 32rem) and (orientation: landscape) {
   .board { width: min(100%, (100dvh - 7.4rem) * 2.125); padding: 0.2rem; }
-  header { height: 2rem; margin: 0; }
+  header { min-height: 2rem; margin: 0; }
   /* These have room for one line each, so they may be wider than the room. */
   header, .under { margin-inline: min(0px, (100% - min(33rem, 96vw)) / 2); }
   h1, .clock b { font-size: 1rem; }
   .clock progress { width: 4rem; }
-  .hold { margin: 0.5rem; }
+  .hold { margin: 0.5rem; padding-inline: 0.3rem; }
   .hold b { font-size: 1rem; }
   .hold small { display: none; }
-  .under { height: 1.4rem; justify-content: center; }
+  .under { min-height: 1.4rem; justify-content: center; }
   .under :global(.legend) { display: none; }
   .advice { font-size: 0.85rem; }
   .briefing { right: 0.6rem; bottom: 2rem; width: 45%; gap: 0.3rem; padding: 0.5rem; }

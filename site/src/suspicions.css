@@ -67,6 +67,7 @@ ol, ul { margin: 0; padding: 0; list-style: none; }
   display: grid;
   gap: 0.2rem;
   width: 25%;
+  min-width: min-content;
   margin: 1rem;
   padding: 0.55rem 0.8rem 0.4rem;
   border-radius: 1rem;
@@ -101,7 +102,16 @@ ol, ul { margin: 0; padding: 0; list-style: none; }
   .case { --portrait: 1.5rem; margin: 0.6rem; }
 }
 
-@media (max-width: 46rem) and (orientation: portrait) {
+@container board (max-width: 21rem) {
+  .places b { letter-spacing: -0.05em; }
+}
+
+@media (max-width: 46rem) and (height > 32rem) and (aspect-ratio > 19 / 20) {
+  .legend { flex-direction: column; gap: 0; margin-top: 0.3rem; line-height: 1.15; }
+  .case b { white-space: nowrap; }
+}
+
+@media (max-width: 46rem) and (max-aspect-ratio: 19 / 20) {
   .places { margin-bottom: 1.2rem; }
   .case { --portrait: 2rem; grid-area: case; width: 100%; margin: 0.5rem 0; background: var(--panel); }
   .tally { justify-content: space-around; }
@@ -112,7 +122,7 @@ ol, ul { margin: 0; padding: 0; list-style: none; }
 @media (max-height: 32rem) and (orientation: landscape) {
   .places { margin-bottom: 0.2rem; }
   .places li { --portrait: 1.4rem; padding: 0 0.15rem 0.3rem; }
-  .case { --portrait: 1.2rem; gap: 0; min-width: min-content; margin: 0.4rem; padding: 0.2rem 0.5rem; }
+  .case { --portrait: 1.2rem; gap: 0; margin: 0.4rem; padding: 0.2rem 0.5rem; }
   .case b { font-size: 0.62rem; }
   .case b:last-of-type { display: none; }
   .count { font-size: 0.9rem; }
