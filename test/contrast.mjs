@@ -84,6 +84,8 @@ async function readEveryScreen(tab) {
 await withChromium(async (openTab) => {
   for (const theme of ["light", "dark"]) {
     await dismissNoticeOnPhone(await openTab({ theme, size: [390, 664] }));
-    for (const size of [[1280, 1000], [390, 1400]]) await readEveryScreen(await openTab({ theme, size }));
+    for (const size of [[1280, 1000], [390, 1400]]) {
+      for (const hasForcedColors of [false, true]) await readEveryScreen(await openTab({ theme, size, hasForcedColors }));
+    }
   }
 });

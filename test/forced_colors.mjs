@@ -3,7 +3,7 @@
 // says by color. A mark is plain if it has a contrast of 3 to 1.
 import assert from "node:assert/strict";
 import { withChromium } from "./support/chromium.mjs";
-import { contrast } from "./support/picture.mjs";
+import { contrast, pointsIn } from "./support/picture.mjs";
 
 const parts = ["hunch", "staring", "avoiding"];
 
@@ -97,8 +97,59 @@ async function stareAtToddler(tab) {
   await expectChart(tab);
 }
 
+// Runs in the page, and sorts the marks that show into kinds. A mark is any element with no words,
+// such as a bar, a part of one, a picture or an icon. Those that are faded on purpose don't count.
+function findMarks() {
+  window.marks = Map.groupBy(
+    [...document.querySelectorAll("main :not(svg *, :disabled, :disabled *)")].filter((element) => {
+      const { width, height } = element.getBoundingClientRect();
+      return !element.textContent && width >= 3 && height >= 3 && getComputedStyle(element).opacity === "1";
+    }),
+    (element) => `${element.parentElement.localName}.${element.parentElement.classList} > ${element.localName}.${element.classList}`,
+  );
+  return [...marks.keys()];
+}
+
+function setVisibility(kind, visibility) {
+  for (const mark of marks.get(kind)) mark.style.visibility = visibility;
+  return marks.get(kind).map((mark) => mark.getBoundingClientRect().toJSON());
+}
+
+// A mark shows if hiding it makes a plain difference to a twentieth of its box.
+async function faintMarks(tab) {
+  const faint = [], kinds = await tab.run(findMarks), shown = await tab.picture();
+  assert(kinds.length > 0);
+  for (const kind of kinds) {
+    const boxes = await tab.run(setVisibility, kind, "hidden"), hidden = await tab.picture();
+    await tab.run(setVisibility, kind, "");
+    const shows = (box) => {
+      const points = pointsIn(inset(box, -1));
+      return points.filter((point) => contrast(shown.at(...point), hidden.at(...point)) >= 3).length >= points.length / 20;
+    };
+    if (!boxes.every(shows)) faint.push(kind);
+  }
+
+  return faint;
+}
+
+// In this room he lasts until bedtime, so her report and the title each have a star that's won.
+async function lookAtEveryMark(tab) {
+  await tab.setUp();
+  await tab.begin();
+  await tab.space("keyDown");
+  await tab.playFor(21);
+  const board = await faintMarks(tab);
+  await tab.playFor(49);
+  await tab.waitFor(".report .won");
+  const report = await faintMarks(tab);
+  await tab.click(".next-steps :last-child");
+  await tab.waitFor(".cake .won");
+  assert.deepEqual([...board, ...report, ...await faintMarks(tab)], []);
+}
+
 await withChromium(async (openTab) => {
   for (const theme of ["light", "dark"]) {
     await stareAtToddler(await openTab({ theme, hasForcedColors: true }));
+    await lookAtEveryMark(await openTab({ theme, hasForcedColors: true, size: [1280, 1100], room: 18 }));
   }
 });

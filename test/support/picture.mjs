@@ -27,6 +27,16 @@ export function contrast(one, other) {
   return Math.max(...both) / Math.min(...both);
 }
 
+// The pixels that lie wholly in a box.
+export function pointsIn({ left, top, right, bottom }) {
+  const points = [];
+  for (let y = Math.ceil(top); y + 1 <= bottom; y++) {
+    for (let x = Math.ceil(left); x + 1 <= right; x++) points.push([x, y]);
+  }
+
+  return points;
+}
+
 export class Picture {
   constructor(png) {
     const width = png.readUInt32BE(16), height = png.readUInt32BE(20);
@@ -50,13 +60,11 @@ export class Picture {
   at(x, y) { return [...this.rows[Math.floor(y)].subarray(Math.floor(x) * 3, Math.floor(x) * 3 + 3)]; }
 
   // The colors in a box, with the commonest first.
-  colorsIn({ left, top, right, bottom }) {
+  colorsIn(box) {
     const counts = new Map();
-    for (let y = Math.ceil(top); y + 1 <= bottom; y++) {
-      for (let x = Math.ceil(left); x + 1 <= right; x++) {
-        const color = this.at(x, y).join();
-        counts.set(color, (counts.get(color) ?? 0) + 1);
-      }
+    for (const point of pointsIn(box)) {
+      const color = this.at(...point).join();
+      counts.set(color, (counts.get(color) ?? 0) + 1);
     }
 
     return [...counts].sort((a, b) => b[1] - a[1]).map(([color]) => color.split(",").map(Number));
