@@ -122,3 +122,9 @@ h1 { margin: 0 auto 0 0; font-size: 1.4rem; }
   .briefing.long { inset: auto min(0px, (100% - min(46rem, 96vw)) / 2) 0.2rem; grid-template-columns: 13rem minmax(0, 1fr); gap: 0.2rem 0.6rem; padding-block: 0.4rem; }
   .errands { gap: 0.1rem; font-size: 0.75rem; line-height: 1.15; }
 }
+
+@media (forced-colors: active) {
+  progress { outline: 1px solid CanvasText; }
+  progress::-webkit-progress-value { background: CanvasText; }
+  progress::-moz-progress-bar { background: CanvasText; }
+}

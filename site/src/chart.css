@@ -19,3 +19,10 @@ figcaption .band { height: 0.8rem; border-radius: 0.2rem; }
 
 .pin { --portrait: 24px; }
 .pin circle { fill: var(--night); stroke: #9fd8ff; stroke-width: 2; }
+
+/* The lanes stay dark under forced colors, so each mark in the key has a bit of lane behind it. */
+@media (forced-colors: active) {
+  figcaption i { forced-color-adjust: none; margin-right: 0.6rem; outline: 3px solid #2a2135; }
+  text, .plate text { fill: CanvasText; }
+  .band { color: #c8405a; }
+}

@@ -70,3 +70,7 @@ h2 { margin: 0; font: 700 2rem / 1.1 var(--font-heading); }
   .report { grid-template-columns: minmax(0, 1fr); gap: 0.75rem; padding: 0.75rem; }
   .notebook { padding: 1rem; font-size: 0.95rem; }
 }
+
+@media (forced-colors: active) {
+  .won :global(svg) { color: CanvasText; fill: CanvasText; }
+}

@@ -34,6 +34,7 @@ ol, ul { margin: 0; padding: 0; list-style: none; }
 
 /* Her magnifying glass hangs from the card of the place that she's after, and fills as she searches. */
 .lens {
+  --to-do: #b9a98f;
   position: absolute;
   z-index: 2;
   top: calc(100% - 0.35rem);
@@ -44,7 +45,7 @@ ol, ul { margin: 0; padding: 0; list-style: none; }
   width: 2.3rem;
   height: 2.3rem;
   border-radius: 50%;
-  background: radial-gradient(var(--paper) 48%, transparent 51%), conic-gradient(var(--alarm) var(--done), #b9a98f 0);
+  background: radial-gradient(var(--paper) 48%, transparent 51%), conic-gradient(var(--alarm) var(--done), var(--to-do) 0);
   color: var(--ink);
   box-shadow: 0 2px 6px #0008;
   animation: pop 0.25s;
@@ -94,7 +95,7 @@ ol, ul { margin: 0; padding: 0; list-style: none; }
   .places small { position: absolute; width: 1px; height: 1px; overflow: hidden; clip-path: inset(50%); }
   /* A helper's face says who it is, so "Ready" or "Away" can cover its name. */
   .places :is(.ready, .away) small { position: static; grid-area: name; place-self: stretch; width: auto; height: auto; padding: 0; overflow: visible; clip-path: none; font-size: clamp(0.66rem, 1.7cqw, 0.9rem); text-align: center; }
-  .places :is(.ready, .away) b { color: transparent; }
+  .places :is(.ready, .away) b { opacity: 0; }
   .places .bar { justify-self: stretch; margin-top: 0.15rem; }
   .places .trace { background: #5a2a3c; }
   .places .plate { background: #96293a; }
@@ -126,4 +127,19 @@ ol, ul { margin: 0; padding: 0; list-style: none; }
   .case b { font-size: 0.62rem; }
   .case b:last-of-type { display: none; }
   .count { font-size: 0.9rem; }
+}
+
+/* Forced colors take away every background and shadow, so what's said by one is drawn again here,
+   to suit a theme that's light or dark. A bar's parts differ in brightness or stripes. */
+@media (forced-colors: active) {
+  .bar, .legend i, .lens { forced-color-adjust: none; outline: 1px solid CanvasText; }
+  .bar, .case, .case .bar { background: Canvas; }
+  .hunch { background: #7d728c; }
+  .staring, .doubt { background: CanvasText; }
+  .avoiding { background: repeating-linear-gradient(-55deg, #8a5cf6 0 4px, Canvas 4px 7px); }
+  .lens { --to-do: var(--night); }
+
+  .places li { border-color: Canvas; outline: 1px solid CanvasText; outline-offset: -2px; }
+  .places .in-sight { border-color: Highlight; outline: 5px solid Highlight; outline-offset: -3px; }
+  .places :is(.ready, .away) small { forced-color-adjust: none; }
 }

@@ -49,3 +49,9 @@ h2 { margin: 1.3rem 0 0.6rem; font: 700 1.25rem var(--font-heading); }
   .lede { font-size: 1.15rem; }
   .cakes { grid-template-columns: repeat(2, minmax(0, 1fr)); }
 }
+
+@media (forced-colors: active) {
+  .rules :global(svg) { color: CanvasText; }
+  .cake > :global(svg) { forced-color-adjust: none; border-radius: 0.7rem; background: var(--panel); }
+  .won :global(svg) { color: ButtonText; fill: ButtonText; }
+}
