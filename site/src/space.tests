@@ -30,6 +30,14 @@ test "while the clock runs, Space works only the eyes, whichever button has the 
   set_time_limit(120s)
   tab = begin_with_a_notice(1)
   expect_only_the_eyes(tab, [hold_button, "Turn sound off", "Pause", "Dismiss"], true)
+
+  // The focus goes with the notice, and Space is still heard.
+  tab.click("Dismiss")
+  tab.key_down("space")
+  expect tab.is_visible("Staring")
+  tab.key_up("space")
+  tab.press("escape")
+  expect tab.is_visible("Nobody move.") and not tab.is_visible("Dismiss")
 }
 
 table Ending | room: Int | is_held: Bool | time: Duration | words: Str {
