@@ -1,12 +1,12 @@
 // A plain model of winks, errands and searches, which drawn games are compared with. It keeps every
 // tick's press, and works out a helper's timetable in advance. Its owner never hears of an errand.
 // It also keeps its own count of how long each place has been avoided.
-import random
 import ./evening { Evening }
 import ./gaze { Gaze }
 import ./night { Night }
 import ./notebook { Note }
 import ./owner { Owner }
+import ./players { RandomPlayer }
 import ./remarks
 import ./room { Place, Sight }
 import ./stash { Item }
@@ -161,14 +161,10 @@ fn Model.expect_something_to_freeze_on(self, advice: Str) {
 
 // Plays drawn presses, many of them about as long as a wink, and compares the two in every tick.
 fn play_both(night: Night, seed: Int) -> Model {
-  var evening = Evening(night, seed), model = Model(evening), rng = random.new(seed)
-  var is_held = false, next_change = 0
+  var evening = Evening(night, seed), model = Model(evening)
+  var player = RandomPlayer(seed, :one_of([1, 10, 25, 26, 150]), :between(1, 90))
   while not evening.is_over() {
-    if evening.now == next_change {
-      is_held = not is_held
-      next_change += if is_held { [1, 10, 25, 26, 150][rng.below(5)] } else { rng.between(1, 90) }
-    }
-
+    is_held = player.holds(evening)
     _ = evening.step(is_held)
     model.step(is_held)
     expect evening.notes == model.notes and evening.plate_position() == model.plate

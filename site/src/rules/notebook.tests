@@ -1,4 +1,4 @@
-fn notes_of(items: [Item]) -> List<Note> {
+pub fn notes_of(items: [Item]) -> List<Note> {
   List.filled_by(items.size, i => Note { tick: i, clue: :found(items[i], :sofa, :hunch) })
 }
 

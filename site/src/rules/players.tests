@@ -1,5 +1,6 @@
-// Ways to play, which the tests use to check that the game rewards what it should.
-import random
+// The players that tests use. A ScriptedPlayer reacts to the evening, and a RandomPlayer pays it no
+// heed. Each is asked once before each tick, as in `evening.step(player.holds(evening))`.
+import random { Rng }
 import ./evening { Evening }
 import ./night { Night }
 import ./notebook
@@ -7,10 +8,19 @@ import ./room { Place, Sight }
 
 pub type Style = idle | stubborn | adoring | mashing | cunning
 
-// A cunning player chooses what to look at, but is only able to react five times a second.
+// He chooses what to look at, but is only able to react five times a second.
+pub type ScriptedPlayer { style: Style, is_held: Bool = false }
+
 pub const reaction_ticks = 20
 
-pub fn wants_to_hold(style: Style, evening: Evening) -> Bool {
+pub fn ScriptedPlayer.new(style: Style) -> ScriptedPlayer { ScriptedPlayer { style } }
+
+pub fn ScriptedPlayer.holds(edit self, evening: Evening) -> Bool {
+  if evening.now % reaction_ticks == 0 { @is_held = wants_to_hold(@style, evening) }
+  @is_held
+}
+
+fn wants_to_hold(style: Style, evening: Evening) -> Bool {
   sight = evening.glimpse().sight
   match style {
     :idle => false
@@ -41,13 +51,43 @@ fn is_worth_holding(sight: Sight, evening: Evening) -> Bool {
 fn is_harmful(place: Place, evening: Evening) -> Bool { evening.hidden_at(place)?.suspect == :dog }
 
 pub fn play(style: Style, night: Night, seed: Int) -> Evening {
-  var evening = Evening(night, seed), is_held = false
-  while not evening.is_over() {
-    if evening.now % reaction_ticks == 0 { is_held = wants_to_hold(style, evening) }
-    _ = evening.step(is_held)
+  var evening = Evening(night, seed), player = ScriptedPlayer(style)
+  while not evening.is_over() { _ = evening.step(player.holds(evening)) }
+  evening
+}
+
+// How a number of ticks is drawn.
+pub type Lengths = between(Int, Int) | one_of(List<Int>) | up_to_one_of(List<Int>)
+
+fn Lengths.draw(self, edit rng: Rng) -> Int {
+  match self {
+    :between(least, most) => rng.between(least, most)
+    :one_of(lengths) => lengths[rng.below(lengths.size)]
+    :up_to_one_of(limits) => rng.between(1, limits[rng.below(limits.size)])
+  }
+}
+
+// He begins each evening with a press, and draws the length of each press and of each gap.
+pub type RandomPlayer {
+  rng: Rng,
+  presses: Lengths,
+  gaps: Lengths,
+  is_held: Bool = false,
+  next_change: Int = 0,
+}
+
+pub fn RandomPlayer.new(seed: Int, take presses: Lengths, take gaps: Lengths) -> RandomPlayer {
+  RandomPlayer { rng: random.new(seed), presses, gaps }
+}
+
+pub fn RandomPlayer.holds(edit self, evening: Evening) -> Bool {
+  if evening.now == 0 or evening.now == @next_change {
+    @is_held = evening.now == 0 or not @is_held
+    lengths = if @is_held { @presses } else { @gaps }
+    @next_change = evening.now + lengths.draw(edit @rng)
   }
 
-  evening
+  @is_held
 }
 
 // Plays this many ticks, and holds the button between each pair of times.

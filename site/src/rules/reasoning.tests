@@ -1,8 +1,4 @@
-import ./stash
-
-fn notes_of(items: [stash.Item]) -> List<Note> {
-  List.filled_by(items.size, i => Note { tick: i, clue: :found(items[i], :sofa, :hunch) })
-}
+import ./notebook { notes_of }
 
 expect summing_up([]) == "A whole evening of searching, and not one clue."
 

@@ -1,8 +1,7 @@
-import random
 import ./gaze { Glimpse }
 import ./mind { Mind, Reason }
 import ./night { Night }
-import ./players { Style, reaction_ticks, wants_to_hold }
+import ./players { RandomPlayer, ScriptedPlayer, Style }
 import ./reasoning
 
 // The dog stares at the toddler from the start. The evening is worked out in playing.tests.
@@ -95,11 +94,10 @@ test "he's told to drift past her goal just when avoiding it has made a stare el
   style: Style,
 ) {
   set_time_limit(120s)
-  var evening = Evening(night, seed), is_held = false
+  var evening = Evening(night, seed), player = ScriptedPlayer(style)
   while not evening.is_over() {
-    if evening.now % reaction_ticks == 0 { is_held = wants_to_hold(style, evening) }
     was_turning = evening.owner.attention == :turning
-    _ = evening.step(is_held)
+    _ = evening.step(player.holds(evening))
     if not was_turning or evening.owner.attention != :looking { continue }
     words = advice(evening)
     if words == "Not there! Let go!" { continue }
@@ -112,11 +110,10 @@ test "he's told to drift past her goal just when avoiding it has made a stare el
 }
 
 test "if she says that his stare sent her to the sofa, her explanation says so too" {
-  var evening = Evening(:sponge, 1), is_held = false
+  var evening = Evening(:sponge, 1), player = ScriptedPlayer(:cunning)
   while evening.notes.is_empty() {
     if evening.now == 673 { expect remark(evening) == "You were staring at the sofa." }
-    if evening.now % reaction_ticks == 0 { is_held = wants_to_hold(:cunning, evening) }
-    _ = evening.step(is_held)
+    _ = evening.step(player.holds(evening))
   }
 
   expect evening.now == 1302
@@ -129,7 +126,7 @@ test "she speaks and writes of a hunch just when his eyes played no part in this
   style: Style,
 ) {
   set_time_limit(120s)
-  var evening = Evening(night, seed), is_held = false
+  var evening = Evening(night, seed), player = ScriptedPlayer(style)
   var trip: Place? = none, signs = Set<Reason>()
   while not evening.is_over() {
     if evening.owner.attention == :busy {
@@ -146,8 +143,7 @@ test "she speaks and writes of a hunch just when his eyes played no part in this
       if words.starts_with("Why won't you") { expect signs.has(:avoiding) }
     }
 
-    if evening.now % reaction_ticks == 0 { is_held = wants_to_hold(style, evening) }
-    if evening.step(is_held) is some(:search(_, reason)) {
+    if evening.step(player.holds(evening)) is some(:search(_, reason)) {
       expect if reason == :hunch { signs.size == 0 } else { signs.has(reason) }
       trip = none
     }
@@ -180,8 +176,10 @@ test "she calls his looks staring just if she saw a freeze since they last came 
   night: Night,
 ) {
   set_time_limit(120s)
-  var evening = Evening(night, seed), witness = Witness {}, rng = random.new(seed)
-  var is_held = false, next_change = 0
+  var evening = Evening(night, seed), witness = Witness {}
+
+  // Many of the presses last only a tick or two.
+  var player = RandomPlayer(seed, :up_to_one_of([2, 20, 200]), :between(1, 200))
   while not evening.is_over() {
     (attention, goal) = (evening.owner.attention, evening.owner.goal())
     if attention == :busy {
@@ -193,12 +191,7 @@ test "she calls his looks staring just if she saw a freeze since they last came 
       }
     }
 
-    // Many of the presses last only a tick or two.
-    if evening.now == next_change {
-      is_held = not is_held
-      next_change += rng.between(1, if is_held { [2, 20, 200][rng.below(3)] } else { 200 })
-    }
-
+    is_held = player.holds(evening)
     if evening.step(is_held) is some(:search(_, reason)) {
       if reason is not :hunch | :avoiding { expect (reason == :staring) == witness.was_a_stare }
       witness.trip = none
