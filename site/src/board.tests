@@ -1,6 +1,6 @@
 import random
 import test_tabs { BrowserTab, css, open_tab, wait }
-import ./playing { begin, clock, first_cake, gaze_x, hold_button, owner_x, x_in }
+import ./playing { begin, clock, drawn_x, first_cake, gaze_x, hold_button }
 import ./rules/evening { Evening }
 import ./rules/night { Night }
 import ./rules/notebook
@@ -127,7 +127,7 @@ test "a touch that the browser takes over lets go of the button" {
 fn expect_board(tab: BrowserTab, evening: Evening) {
   owner = evening.owner
   expect gaze_x(tab) == F64(evening.gaze.position) / 10.0
-  expect owner_x(tab) == F64(owner.position) / 10.0
+  expect drawn_x(tab, ".owner") == F64(owner.position) / 10.0
   warning = match owner.attention {
     :busy => "Her back is turned"
     :turning => "She's turning round…"
@@ -354,14 +354,14 @@ test "she warns before she looks, and stands still while she does" {
   // In this room she comes in by the armchair, walks to it, and is searching when she turns.
   tab = begin()
   expect tab.is_visible("Her back is turned") and tab.count(css(".figure.walking")) == 1
-  expect owner_x(tab) == 255.0
+  expect drawn_x(tab, ".owner") == 255.0
   wait(2500ms)
   expect tab.is_visible("She's turning round…") and tab.count(css(".figure.turning")) == 1
-  stands_at = owner_x(tab)
+  stands_at = drawn_x(tab, ".owner")
   wait(1s)
   expect tab.is_visible("She's watching you") and tab.count(css(".figure.watching")) == 1
   wait(1500ms)
-  expect owner_x(tab) == stands_at
+  expect drawn_x(tab, ".owner") == stands_at
   wait(500ms)
   expect tab.is_visible("Her back is turned")
 }
@@ -407,10 +407,10 @@ test "the plate, the dog's pupils and the arrow are all drawn where they should 
   expect tab.attribute(css(".arrow"), "d")?.starts_with("M54 ") == true
 
   // He starts at the toddler, 170 of 595 units left of center, and a pupil can move 14 each way.
-  expect x_in(tab.attribute(css(first_pupil), "transform") else "") == -4.0
+  expect drawn_x(tab, first_pupil) == -4.0
 
   // By now his eyes have turned back from the right wall.
   wait(3500ms)
-  expect x_in(tab.attribute(css(first_pupil), "transform") else "") > 5.0
+  expect drawn_x(tab, first_pupil) > 5.0
   expect tab.attribute(css(".arrow"), "d")?.starts_with("M-54 ") == true
 }

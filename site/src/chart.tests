@@ -1,5 +1,5 @@
 import test_tabs { BrowserTab, css, wait }
-import ./playing { begin, drawn_in, play_cunningly, stare_at_toddler }
+import ./playing { Replay, begin, drawn_in, drawn_x, stare_at_toddler }
 
 fn pin_heights(tab: BrowserTab) -> List<Text> {
   count = tab.count(css(".pin"))
@@ -35,7 +35,7 @@ test "the chart shows her route, the looks that she saw and the clues" with test
 
 test "a second game's chart has nothing from the first" with test_tabs {
   set_time_limit(120s)
-  tab = playing.begin()
+  tab = begin()
   wait(7s)
   tab.click("Pause")
   tab.click("Start again")
@@ -48,8 +48,9 @@ test "a second game's chart has nothing from the first" with test_tabs {
 // On this night a tick is at 80 + tick / 10 across.
 test "the longest night's chart runs to its own bedtime, with a pin for each clue" with test_tabs {
   set_time_limit(120s)
-  tab = begin(room: 24, night: :wedding)
-  evening = play_cunningly(tab, night: :wedding, room: 24)
+  var replay = Replay.cunning(:wedding, 24)
+  tab = replay.tab
+  evening = replay.play_to_report()
   expect tab.texts(css(".time")).join(" ") == "7:00 7:10 7:20 7:30 7:40 7:50 8:00 8:10 8:20 8:30"
   route = tab.attribute(css("polyline.route"), "points") else ""
   expect route.cut_last(' ').1?.starts_with("980.0,") == true
@@ -60,15 +61,14 @@ test "the longest night's chart runs to its own bedtime, with a pin for each clu
   expect tab.count(css(".pin")) == 5
   for i, shown in ["cat", "cat", "cat", "toddler", "dog"] {
     pin = ".pin:nth-last-child({5 - i})"
-    expect playing.x_in(tab.attribute(css(pin), "transform") else "")
-      == F64(800 + evening.notes[i].tick) / 10.0
+    expect drawn_x(tab, pin) == F64(800 + evening.notes[i].tick) / 10.0
     expect drawn_in(tab, pin) == shown
   }
 }
 
 test "the cat's pin is in the cat's lane, though she stands nearly at the plant" with test_tabs {
   set_time_limit(120s)
-  tab = begin(room: 2)
-  expect playing.her_lines(tab)[1].starts_with("7:13 I had a hunch about the cat.")
-  expect pin_heights(tab)[..2] == ["169.0", "143.0"]
+  var replay = Replay(:sponge, 2, [])
+  expect replay.her_lines()[1].starts_with("7:13 I had a hunch about the cat.")
+  expect pin_heights(replay.tab)[..2] == ["169.0", "143.0"]
 }

@@ -1,8 +1,8 @@
 import test_tabs { BrowserTab, css, wait }
-import ./playing { begin, clock, drawn_in, play_cunningly, play_out, stare_at_toddler }
+import ./playing { Replay, clock, drawn_in, stare_at_toddler }
 import ./rules/night { Night }
 import ./rules/notebook { Clue, Note }
-import ./rules/players { cunning_presses, flawless_presses }
+import ./rules/players { cunning_presses, flawless_presses, hold }
 import ./rules/stash { Item }
 
 with test_tabs
@@ -79,12 +79,13 @@ test "on every cake, the report lists just the notes that she made" {
   )
 
   // These winks send the cat to the curtains, and the toddler to the armchair.
-  games.push((:wedding, 8, List.filled_by(450, reaction => reaction is 6 | 23)))
-  games.push((:birthday, 8, List.filled_by(400, reaction => reaction is 0 | 55)))
+  games.push((:wedding, 8, [hold(1.2s, 1.4s), hold(4.6s, 4.8s)]))
+  games.push((:birthday, 8, [hold(0s, 0.2s), hold(11s, 11.2s)]))
   var notes = List<Note>()
   for (night, room, presses) in games {
-    tab = begin(room: room, night: night)
-    evening = play_out(tab, Evening(night, room), presses)
+    var replay = Replay(night, room, presses)
+    tab = replay.tab
+    evening = replay.play_to_report()
     expect_notebook(tab, evening.notes)
     notes.extend(evening.notes)
     tab.store(:local, "who-ate-the-cake", none)
@@ -110,8 +111,9 @@ test "a key that's held to the end neither skips the report nor sticks in the ne
 
 test "a cunning dog lasts until bedtime, frames someone, and moves on to the next cake" {
   set_time_limit(120s)
-  tab = begin(room: 4)
-  evening = play_cunningly(tab, room: 4)
+  var replay = Replay.cunning(:sponge, 4)
+  tab = replay.tab
+  evening = replay.play_to_report()
   expect tab.has_text(css("h1"), "Bedtime")
   expect tab.texts(css(".notebook time")) == evening.notes.map(note => clock_time(note.tick))
   expect tab.texts(css(".notebook li p")) == [
@@ -152,8 +154,9 @@ fn expect_stars(tab: BrowserTab, stars: Int) {
 
 test "she accuses the cat, and only the cat is in the lineup" {
   set_time_limit(120s)
-  tab = begin(room: 24, night: :wedding)
-  _ = play_cunningly(tab, night: :wedding, room: 24)
+  var replay = Replay.cunning(:wedding, 24)
+  tab = replay.tab
+  _ = replay.play_to_report()
   expect tab.texts(css(".summing-up"))
     == ["That's 3 clues against the cat, 1 against the toddler and 1 against Biscuit."]
   expect verdict(tab)
@@ -164,8 +167,9 @@ test "she accuses the cat, and only the cat is in the lineup" {
 
 test "she accuses the cat and the toddler together, and the dog isn't in the lineup" {
   set_time_limit(120s)
-  tab = begin(room: 19, night: :wedding)
-  _ = play_cunningly(tab, night: :wedding, room: 19)
+  var replay = Replay.cunning(:wedding, 19)
+  tab = replay.tab
+  _ = replay.play_to_report()
   expect tab.texts(css(".summing-up"))
     == ["That's 2 clues against the cat, 2 against the toddler and 1 against Biscuit."]
   expect verdict(tab)
@@ -175,8 +179,9 @@ test "she accuses the cat and the toddler together, and the dog isn't in the lin
 
 test "a tie goes against the dog, who keeps one star for lasting" {
   set_time_limit(120s)
-  tab = begin(room: 56, night: :birthday)
-  _ = play_cunningly(tab, night: :birthday, room: 56)
+  var replay = Replay.cunning(:birthday, 56)
+  tab = replay.tab
+  _ = replay.play_to_report()
   expect tab.texts(css(".summing-up")) == [
     "That's 0 clues against the cat, 2 against the toddler and 2 against Biscuit. It's a tie, but he has done this before.",
   ]
@@ -188,8 +193,9 @@ test "a tie goes against the dog, who keeps one star for lasting" {
 
 test "with no clues, her notes and the lineup are empty, and she accuses nobody" {
   set_time_limit(120s)
-  tab = begin(room: 2, night: :carrot)
-  _ = play_out(tab, Evening(:carrot, 2), flawless_presses(:carrot, 2))
+  var replay = Replay(:carrot, 2, flawless_presses(:carrot, 2))
+  tab = replay.tab
+  _ = replay.play_to_report()
   expect_notebook(tab, [])
   expect tab.texts(css(".summing-up")) == ["A whole evening of searching, and not one clue."]
   expect verdict(tab) == "“Did I eat it myself?” [] She lies awake, wondering. You sleep very well."

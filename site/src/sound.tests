@@ -1,5 +1,5 @@
-import test_tabs { BrowserTab, css, open_tab, wait }
-import ./playing { clock, first_cake }
+import test_tabs { BrowserTab, css, wait }
+import ./playing { begin, clock }
 import ./rules/stash
 
 type Silence {}
@@ -10,14 +10,6 @@ Silence is Speaker {
 
 with test_tabs, Speaker = Silence {}
 
-fn begin_with_sound(room: Int) -> BrowserTab {
-  tab = open_tab("/?room={room}")
-  tab.set_frame_rate(10)
-  tab.click(first_cake)
-  tab.click("Act natural")
-  tab
-}
-
 // Waits, and returns what the page plays meanwhile.
 fn listen(time: Duration) -> List<Cue> {
   already_played = Speaker.play.calls.size
@@ -27,7 +19,7 @@ fn listen(time: Duration) -> List<Cue> {
 
 test "the page plays her warning, even in a tick in which she finds a clue" {
   set_time_limit(120s)
-  tab = begin_with_sound(38)
+  tab = begin(room: 38, has_sound: true)
   tab.key_down("space")
   expect listen(1900ms) == []
   expect listen(100ms) == [:turning] and clock(tab) == "7:02"
@@ -38,14 +30,14 @@ test "the page plays her warning, even in a tick in which she finds a clue" {
 
 test "with the sound off, the page plays nothing" {
   set_time_limit(120s)
-  tab = begin_with_sound(38)
+  tab = begin(room: 38, has_sound: true)
   tab.click("Turn sound off")
   expect listen(2500ms) == [] and tab.is_visible("She's turning round…")
 }
 
 // He's caught at 13.7 s, and the sound button still has the focus.
 fn caught_with_the_sound_off(until: Duration) -> BrowserTab {
-  tab = begin_with_sound(1)
+  tab = begin(room: 1, has_sound: true)
   tab.click("Turn sound off")
   wait(until)
   expect clock(tab) == "7:13" and tab.texts(css(".speech")) == [stash.Item.plate.outcry]

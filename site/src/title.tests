@@ -1,7 +1,6 @@
 import test_tabs { BrowserTab, css, open_tab, wait }
-import ./playing { begin, play_cunningly, play_out }
-import ./rules/evening { Evening }
-import ./rules/players
+import ./playing { Replay, begin }
+import ./rules/players { flawless_presses }
 
 with test_tabs
 
@@ -20,8 +19,9 @@ test "each cake sets up its own night, and the player can back out" {
 
 test "stars outlast a reload, and a worse game doesn't take them away" {
   set_time_limit(120s)
-  tab = begin(room: 4)
-  _ = play_cunningly(tab, room: 4)
+  var replay = Replay.cunning(:sponge, 4)
+  tab = replay.tab
+  _ = replay.play_to_report()
   tab.reload()
   expect stars_shown(tab) == [3, 0, 0, 0]
   tab.click("Sponge cake, 3 of 3 stars")
@@ -40,8 +40,9 @@ test "each game's stars are saved under its own cake, and leave the others alone
     (:sponge, 4, [3, 0, 1, 2]),
   ]
   for (night, room, stars) in games {
-    tab = begin(room: room, night: night)
-    _ = play_cunningly(tab, night: night, room: room)
+    var replay = Replay.cunning(night, room)
+    tab = replay.tab
+    _ = replay.play_to_report()
     tab.reload()
     expect stars_shown(tab) == stars
     tab.close()
@@ -50,14 +51,15 @@ test "each game's stars are saved under its own cake, and leave the others alone
 
 test "a better game raises the stars, and keeps what another tab saved while it was played" {
   set_time_limit(120s)
-  tab = begin(room: 2, night: :carrot)
+  var replay = Replay(:carrot, 2, flawless_presses(:carrot, 2))
+  tab = replay.tab
   tab.store(
     :local,
     "who-ate-the-cake",
     `{"stars_by_night":{"carrot":1,"wedding":3}}`,
     is_heard: false,
   )
-  _ = play_out(tab, Evening(:carrot, 2), players.flawless_presses(:carrot, 2))
+  _ = replay.play_to_report()
   tab.reload()
   expect stars_shown(tab) == [0, 2, 0, 3]
   expect tab.is_visible("Carrot cake, 2 of 3 stars")
@@ -65,9 +67,10 @@ test "a better game raises the stars, and keeps what another tab saved while it 
 
 test "a worse game doesn't replace the stars that another tab saved while it was played" {
   set_time_limit(120s)
-  tab = begin(room: 56, night: :birthday)
+  var replay = Replay.cunning(:birthday, 56)
+  tab = replay.tab
   tab.store(:local, "who-ate-the-cake", `{"stars_by_night":{"birthday":3}}`, is_heard: false)
-  _ = play_cunningly(tab, night: :birthday, room: 56)
+  _ = replay.play_to_report()
   tab.reload()
   expect stars_shown(tab) == [0, 0, 3, 0]
 }
@@ -92,14 +95,14 @@ test "saved stars that make no sense are ignored" {
 
 test "stars that couldn't be saved are saved when they're won again" {
   set_time_limit(120s)
-  tab = begin(room: 4)
+  var replay = Replay.cunning(:sponge, 4)
+  tab = replay.tab
   tab.set_storage_full(true)
-  _ = play_cunningly(tab, room: 4)
+  _ = replay.play_to_report()
   expect tab.stored(:local, "who-ate-the-cake") is none
   tab.set_storage_full(false)
-  tab.click("Play again")
-  tab.click("Act natural")
-  _ = play_cunningly(tab, room: 4)
+  replay.start_again()
+  _ = replay.play_to_report()
   tab.reload()
   expect stars_shown(tab) == [3, 0, 0, 0]
 }
@@ -109,12 +112,13 @@ fn saved_stars(stars: Int) -> Text { "\{\"stars_by_night\":\{\"birthday\":{stars
 test "a game's stars are weighed against what's really saved, whatever the page last heard" {
   set_time_limit(120s)
   for (heard, really_saved, best) in [(0, 0, 1), (0, 2, 2), (1, 0, 1), (3, 0, 1), (3, 2, 2)] {
-    tab = begin(room: 56, night: :birthday)
+    var replay = Replay.cunning(:birthday, 56)
+    tab = replay.tab
     tab.store(:local, "who-ate-the-cake", saved_stars(heard))
     tab.store(:local, "who-ate-the-cake", saved_stars(really_saved), is_heard: false)
 
     // This game wins one star.
-    _ = play_cunningly(tab, night: :birthday, room: 56)
+    _ = replay.play_to_report()
     expect tab.stored(:local, "who-ate-the-cake") == saved_stars(best)
     tab.store(:local, "who-ate-the-cake", none)
     tab.close()

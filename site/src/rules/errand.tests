@@ -1,10 +1,10 @@
 import ./evening { Evening }
-import ./players { play_presses }
+import ./players { hold, one_tick, play_presses, tap }
 
 // In room 0 the eyes are on the cat after 170 ticks. She turns round after 200, and looks
 // after 290.
 fn after_a_press(from: Int, until: Int) -> Errand {
-  play_presses(:carrot, 0, [(from, until)], until: 400).errand
+  play_presses(:carrot, 0, [hold(one_tick * from, one_tick * until)], ticks: 400).errand
 }
 
 expect after_a_press(170, 171) == :ready(:cat)
@@ -27,7 +27,8 @@ test "a wink makes a helper ready only on the cakes that it helps with" {
 
 // Holds the eyes on the cat from tick 170, lets them go for one tick, and then presses again.
 fn after_waiting_on_the_cat(from: Int, until: Int) -> Errand {
-  play_presses(:carrot, 0, [(170, from - 1), (from, until)], until: 600).errand
+  presses = [hold(1.7s, one_tick * (from - 1)), hold(one_tick * from, one_tick * until)]
+  play_presses(:carrot, 0, presses, ticks: 600).errand
 }
 
 test "her warning isn't watching, but one watched tick at either end spoils a wink" {
@@ -73,8 +74,8 @@ test "a wink is wasted if she's in the way when it ends, though not if she was w
 }
 
 // The cat is sent to the piano, which hides a trace of the dog, as tick 241 ends.
-fn sending_the_cat(until: Int) -> Evening {
-  play_presses(:carrot, 0, [(170, 180), (230, 240)], until: until)
+fn sending_the_cat(ticks: Int) -> Evening {
+  play_presses(:carrot, 0, [tap(1.7s), tap(2.3s)], ticks: ticks)
 }
 
 test "the cat goes there and back at her walking speed, even while she's looking" {
@@ -104,8 +105,8 @@ test "the cat goes to any furniture but the plate's, and otherwise stays ready" 
 }
 
 // The toddler is sent as tick 1,121 ends, to take the plate from the piano to the armchair.
-fn sending_the_toddler(until: Int) -> Evening {
-  play_presses(:birthday, 8, [(10, 20), (170, 180), (1110, 1120)], until: until)
+fn sending_the_toddler(ticks: Int) -> Evening {
+  play_presses(:birthday, 8, [tap(0.1s), tap(1.7s), tap(11.1s)], ticks: ticks)
 }
 
 test "the toddler fetches the plate at half her speed, hides it, and goes home" {

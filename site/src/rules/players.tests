@@ -1,5 +1,7 @@
 // The players that tests use. A ScriptedPlayer reacts to the evening, and a RandomPlayer pays it no
 // heed. Each is asked once before each tick, as in `evening.step(player.holds(evening))`.
+// Presses at set times are a list of Holds, which `play_presses` plays by the rules alone, and
+// which a Replay, in ../playing.tests, plays on the page.
 import random { Rng }
 import ./evening { Evening }
 import ./night { Night }
@@ -56,6 +58,16 @@ pub fn play(style: Style, night: Night, seed: Int) -> Evening {
   evening
 }
 
+// How many of the games ended with no stars, one, two and three.
+pub fn results(style: Style, night: Night, games: Int) -> List<Int> {
+  var counts = List.filled(4, 0)
+  for seed in 0..games {
+    counts[notebook.stars_for(play(style, night, seed).notes)] += 1
+  }
+
+  counts
+}
+
 // How a number of ticks is drawn.
 pub type Lengths = between(Int, Int) | one_of(List<Int>) | up_to_one_of(List<Int>)
 
@@ -90,18 +102,30 @@ pub fn RandomPlayer.holds(edit self, evening: Evening) -> Bool {
   @is_held
 }
 
-// Plays this many ticks, and holds the button between each pair of times.
-pub fn play_presses(night: Night, seed: Int, presses: [(Int, Int)], until: Int) -> Evening {
+pub const one_tick = 10ms
+
+// The button is down between these times, which count from "Act natural".
+pub data Hold { from: Duration, until: Duration }
+
+pub fn hold(from: Duration, until: Duration) -> Hold { Hold { from, until } }
+
+pub fn tap(at: Duration) -> Hold { hold(at, at + 0.1s) }
+
+// It outlasts the longest evening.
+pub fn hold_from(from: Duration) -> Hold { hold(from, 100s) }
+
+// Plays the whole evening, or else just this many ticks of it.
+pub fn play_presses(night: Night, seed: Int, presses: [Hold], ticks: Int? = none) -> Evening {
   var evening = Evening(night, seed)
-  for now in 0..until {
-    _ = evening.step(presses.any(press => press.0 <= now < press.1))
+  while not evening.is_over() and ticks != evening.now {
+    now = one_tick * evening.now
+    _ = evening.step(presses.any(press => press.from <= now < press.until))
   }
 
   evening
 }
 
-// Whether a cunning player holds the button, for each of his reactions in turn.
-pub fn cunning_presses(night: Night, seed: Int) -> List<Bool> {
+pub fn cunning_presses(night: Night, seed: Int) -> List<Hold> {
   var attempt = Attempt { evening: Evening(night, seed) }
   while not attempt.evening.is_over() { attempt.react(wants_to_hold(:cunning, attempt.evening)) }
   attempt.presses
@@ -110,7 +134,7 @@ pub fn cunning_presses(night: Night, seed: Int) -> List<Bool> {
 // Presses that leave her with no clue at all by bedtime. They're found by trying both choices at
 // each reaction, and going on with a random hundred of the attempts that have given nothing away.
 // A short press may be a wink, so any attempt that sends a helper by accident is dropped too.
-pub fn flawless_presses(night: Night, seed: Int) -> List<Bool> {
+pub fn flawless_presses(night: Night, seed: Int) -> List<Hold> {
   var attempts: List<Attempt> = [Attempt { evening: Evening(night, seed) }], rng = random.new(0)
   loop {
     first = attempts.first() else panic("no way was found in this room")
@@ -132,19 +156,16 @@ pub fn flawless_presses(night: Night, seed: Int) -> List<Bool> {
   }
 }
 
-type Attempt { evening: Evening, presses: List<Bool> = [] }
+type Attempt { evening: Evening, presses: List<Hold> = [] }
 
 fn Attempt.react(edit self, is_held: Bool) {
+  from = one_tick * @evening.now
+  until = from + one_tick * reaction_ticks
   for _ in 0..reaction_ticks { _ = @evening.step(is_held) }
-  @presses.push(is_held)
-}
-
-// How many of the games ended with no stars, one, two and three.
-pub fn results(style: Style, night: Night, games: Int) -> List<Int> {
-  var counts = List.filled(4, 0)
-  for seed in 0..games {
-    counts[notebook.stars_for(play(style, night, seed).notes)] += 1
+  if not is_held { return }
+  if @presses.last()?.until == from {
+    @presses[@presses.size - 1].until = until
+  } else {
+    @presses.push(hold(from, until))
   }
-
-  counts
 }

@@ -1,15 +1,11 @@
 import ./gaze { Glimpse }
 import ./mind { Mind, Reason }
 import ./night { Night }
-import ./players { RandomPlayer, ScriptedPlayer, Style }
+import ./players { RandomPlayer, ScriptedPlayer, Style, hold_from, play_presses, tap }
 import ./reasoning
 
 // The dog stares at the toddler from the start. The evening is worked out in playing.tests.
-fn staring_until(tick: Int, night: Night = :sponge) -> Evening {
-  var evening = Evening(night, 1)
-  for _ in 0..tick { _ = evening.step(true) }
-  evening
-}
+fn staring_until(tick: Int) -> Evening { play_presses(:sponge, 1, [hold_from(0s)], ticks: tick) }
 
 expect remark(staring_until(0)) == "Where is the sponge cake?"
 expect remark(staring_until(100)) == "Maybe the armchair…"
@@ -203,8 +199,8 @@ test "she calls his looks staring just if she saw a freeze since they last came 
 }
 
 test "the advice follows the plate to a place that she has already searched" {
-  presses: List<(Int, Int)> = [(10, 20), (170, 180), (1110, 1120)]
-  after = [1500, 1800, 3700].map(ticks => players.play_presses(:birthday, 8, presses, until: ticks))
+  presses = [tap(0.1s), tap(1.7s), tap(11.1s)]
+  after = [1500, 1800, 3700].map(ticks => play_presses(:birthday, 8, presses, ticks: ticks))
   expect after.map(evening => evening.owner.goal()) == [:piano, :piano, :armchair]
   expect after.map(evening => advice(evening).starts_with("She's after the plate"))
     == [true, false, true]
