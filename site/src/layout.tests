@@ -1,5 +1,6 @@
 import test_tabs { BrowserTab, css, open_tab, wait }
-import ./playing { first_cake, hold_button }
+import ./playing { Replay, first_cake, hold_button }
+import ./rules/players { tap }
 
 fn is_in_window(tab: BrowserTab, target: Str, width: Int, height: Int) -> Bool {
   box = tab.bounding_box(target)
@@ -118,4 +119,27 @@ test "in a small, wide window, the longest briefing's buttons cover none of its 
   tab.click("Wedding cake, 0 of 3 stars")
   expect are_apart(tab, ".briefing button", ".briefing :is(p, li)")
   expect are_apart(tab, ".briefing", ".places")
+}
+
+test "Ready and Away can be read on a phone, and don't move the room" with test_tabs {
+  set_time_limit(120s)
+  sizes = [(320, 568), (390, 844), (740, 360), (1280, 720)]
+  var replay = Replay(:carrot, 0, [tap(1.7s), tap(2.3s)])
+  stages = sizes.map(((width, height)) => {
+    replay.tab.resize(width, height)
+    replay.tab.bounding_box(css(".stage"))
+  })
+
+  for (time, word) in [(2.1s, "Ready"), (2.8s, "Away")] {
+    replay.play_until(time)
+    for i, (width, height) in sizes {
+      replay.tab.resize(width, height)
+      card = replay.tab.bounding_box(css(".place-cat"))
+      label = replay.tab.bounding_box(css(".place-cat small", text: word))
+      expect label.width >= 30.0 and label.height >= 11.0
+      expect card.x <= label.x and label.x + label.width <= card.x + card.width
+      expect not replay.tab.overflows_horizontally(css(".place-cat small"))
+      expect replay.tab.bounding_box(css(".stage")) == stages[i]
+    }
+  }
 }

@@ -1,5 +1,5 @@
 import test_tabs { BrowserTab, css, wait }
-import ./playing { Replay, clock, drawn_in, stare_at_toddler }
+import ./playing { Replay, drawn_in, stare_at_toddler }
 import ./rules/night { Night }
 import ./rules/notebook { Clue, Note }
 import ./rules/players { cunning_presses, flawless_presses, hold }
@@ -95,18 +95,6 @@ test "on every cake, the report lists just the notes that she made" {
   // Between them, these games have every kind of clue, and one from after eight o'clock.
   expect Item.all.all(item => notes.any(note => note.clue is :found(found, _, _) and found == item))
   expect notes.any(note => note.clue == :shiftiness) and notes.any(note => note.tick > 8000)
-}
-
-test "a key that's held to the end neither skips the report nor sticks in the next game" {
-  set_time_limit(120s)
-  tab = stare_at_toddler()
-  wait(44s)
-  tab.key_up("space")
-  expect tab.has_text(css("h1"), "Caught")
-  tab.click("Play again")
-  tab.click("Act natural")
-  expect clock(tab) == "7:00" and tab.is_visible("Hold to stare")
-  expect tab.texts(css(".count")) == ["0", "0", "0"]
 }
 
 test "a cunning dog lasts until bedtime, frames someone, and moves on to the next cake" {

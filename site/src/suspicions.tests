@@ -1,5 +1,6 @@
 import test_tabs { BrowserTab, css, wait }
-import ./playing { begin, stare_at_toddler }
+import ./playing { Replay, begin, stare_at_toddler }
+import ./rules/players { hold, tap }
 
 with test_tabs
 
@@ -50,4 +51,13 @@ test "the tally counts her clues, and a searched place says so" {
   expect tab.texts(css(".tally li")) == ["Cat: 0", "Toddler: 1", "You: 1"]
   expect tab.texts(css(".searched b")) == ["Toddler"]
   expect tab.texts(css(".place-toddler small")) == ["Searched"]
+}
+
+test "a helper that she has searched can still be ready, and its picture stays faded" {
+  set_time_limit(120s)
+  var replay = Replay(:birthday, 1, [hold(0s, 15.4s), tap(15.5s)])
+  replay.play_until(15.4s)
+  expect replay.card("toddler") == "Searched"
+  replay.play_until(15.8s)
+  expect replay.card("toddler") == "Ready" and replay.tab.texts(css(".bare b")) == ["Toddler"]
 }

@@ -1,6 +1,6 @@
-// What Space does at each stage of a game, wherever the focus is.
-import test_tabs { BrowserTab, css, wait }
-import ./playing { begin, hold_button }
+// What Space, Enter and Escape do at each stage of a game, wherever the focus is.
+import test_tabs { BrowserTab, css, open_tab, wait }
+import ./playing { begin, clock, first_cake, hold_button, stare_at_toddler }
 
 with test_tabs
 
@@ -79,4 +79,76 @@ test "Space works the buttons in the briefing, the pause and the report" {
   tab.press_in("Play again", "space")
   tab.press_in("All cakes", "space")
   expect tab.is_visible("Which cake was it?")
+}
+
+test "the game plays with sound, which can be turned off for good without taking Space from the dog" {
+  set_time_limit(120s)
+  tab = open_tab("/?room=1")
+  tab.click(first_cake)
+  tab.click("Act natural")
+  wait(2500ms)
+  expect tab.is_visible("She's turning round…")
+  tab.click("Turn sound off")
+  tab.key_down("space")
+  expect tab.is_visible("Staring")
+  tab.key_up("space")
+  tab.reload()
+  tab.click(first_cake)
+  expect tab.is_visible("Turn sound on")
+}
+
+test "Enter holds the button, which has the focus" {
+  tab = begin()
+  expect tab.is_focused(hold_button)
+  tab.key_down("enter")
+  expect tab.is_visible("Staring")
+  tab.key_up("enter")
+  expect tab.is_visible("Hold to stare")
+}
+
+test "Escape pauses the game, and a second press carries it on" {
+  tab = begin()
+  tab.press("escape")
+  expect tab.is_visible("Nobody move.")
+  tab.press("escape")
+  wait(1500ms)
+  expect clock(tab) == "7:01"
+}
+
+test "a key that's kept down doesn't pause the game again, or carry it on" {
+  tab = begin()
+  tab.key_down("escape")
+  tab.key_repeat("escape")
+  expect tab.is_visible("Nobody move.")
+  tab.click("Carry on")
+  tab.key_repeat("escape")
+  expect not tab.is_visible("Nobody move.")
+}
+
+test "a key that's holding the eyes when the game is paused doesn't carry it on" {
+  for key in ["enter", "space"] {
+    tab = begin()
+    tab.key_down(key)
+    tab.click("Pause")
+    tab.key_repeat(key)
+    tab.key_up(key)
+    expect tab.is_visible("Nobody move.")
+
+    // A fresh press does.
+    tab.press(key)
+    expect tab.is_visible("Hold to stare") and not tab.is_visible("Nobody move.")
+    tab.close()
+  }
+}
+
+test "a key that's held to the end neither skips the report nor sticks in the next game" {
+  set_time_limit(120s)
+  tab = stare_at_toddler()
+  wait(44s)
+  tab.key_up("space")
+  expect tab.has_text(css("h1"), "Caught")
+  tab.click("Play again")
+  tab.click("Act natural")
+  expect clock(tab) == "7:00" and tab.is_visible("Hold to stare")
+  expect tab.texts(css(".count")) == ["0", "0", "0"]
 }
