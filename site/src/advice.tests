@@ -1,7 +1,7 @@
 // The advice under the room. Each line's own conditions are tested in rules/remarks.tests.
 import test_tabs { css, wait }
 import ./playing { Replay, stare_at_toddler }
-import ./rules/players { hold, tap }
+import ./rules/players { hold, hold_from, tap }
 
 with test_tabs
 
@@ -54,4 +54,18 @@ test "the advice counts a ready helper's clue and a hairball, but not the clue o
   replay.play_until(66s)
   expect replay.card("cat") == "Away" and replay.card("sofa") == "Blames cat"
   expect replay.advice() == frame_them
+}
+
+test "the advice doesn't warn of where the toddler is taking the plate, until it's there" {
+  set_time_limit(120s)
+  var replay = Replay(:birthday, 10, [tap(0.1s), tap(11s), hold_from(11.2s)])
+  replay.play_until(20s)
+  expect replay.tab.texts(css(".places li:has(.lens) b")) == ["Armchair"]
+  expect replay.tab.count(css(".helper .alarm")) == 1
+  expect replay.advice() == "You look shifty. Hold your gaze on her while she's watching."
+  replay.play_until(22.4s)
+  expect replay.card("armchair") == "The plate!"
+  expect replay.advice() == "She's after the plate! Let her see you stare at something else."
+  _ = replay.play_to_report()
+  expect replay.heading() == "Caught at 7:22"
 }

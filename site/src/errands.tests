@@ -15,7 +15,7 @@ test "the cat swaps a clue against him for a hairball" {
   replay.play_until(5s)
   expect replay.card("cat") == "Blames cat" and replay.card("piano") == "Blames cat"
   replay.play_until(30s)
-  expect replay.tab.texts(css(".speech")) == ["A hairball! Is that marzipan?"]
+  expect replay.speech() == "A hairball! Is that marzipan?"
   expect replay.her_lines() == [
     "7:29 Biscuit wouldn't look at the piano. I found a hairball, mostly marzipan.",
     "7:39 Biscuit's eyes lingered on the plant. I found the cake plate, licked clean.",
@@ -49,7 +49,7 @@ test "the toddler moves the plate to an emptied place, and leaves his bib" {
   expect not replay.tab.texts(css(".places small")).has("The plate!")
   replay.play_until(23s)
   expect replay.card("armchair") == "The plate!" and replay.card("piano") == "Searched"
-  expect replay.tab.texts(css(".speech")) == ["Whose bib is this? It's all icing!"]
+  expect replay.speech() == "Whose bib is this? It's all icing!"
   expect replay.her_lines() == [
     "7:05 I had a hunch about the armchair. I found a little sock, full of sprinkles.",
     "7:21 Biscuit's eyes lingered on the piano. I found a bib, smeared with icing.",
@@ -115,4 +115,20 @@ test "nobody helps on the sponge cake" {
     expect replay.heading() == "Caught at 7:13"
     replay.tab.close()
   }
+}
+
+test "a helper that arrives in the very tick that a search ends is first" {
+  set_time_limit(120s)
+  var replay = Replay(:carrot, 8, [tap(1.4s), hold(4s, 12.3s), tap(12.4s)])
+  expect replay.her_lines()[0]
+    == "7:13 Biscuit was staring at the plant. I found a hairball, mostly marzipan."
+}
+
+test "a helper that arrives just after a search ends leaves its clue for later" {
+  set_time_limit(120s)
+  var replay = Replay(:carrot, 8, [tap(1.4s), hold(4s, 12.4s), tap(12.5s)])
+  replay.play_until(14s)
+  expect replay.card("plant") == "Blames cat"
+  expect replay.her_lines()[0]
+    == "7:13 Biscuit was staring at the plant. I found a very small spoon, recently used."
 }

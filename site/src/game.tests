@@ -93,6 +93,14 @@ test "pausing stops the clock, and carrying on doesn't make up the time" {
   expect clock(tab) == "7:00" and tab.is_visible("Act natural")
 }
 
+test "at five frames a second, the evening loses time and doesn't jump ahead" {
+  tab = begin(frame_rate: 5)
+  wait(11s)
+  expect clock(tab) == "7:05"
+  wait(10s)
+  expect clock(tab) == "7:10"
+}
+
 test "leaving the tab in mid-stare pauses the game and lets go of the button" {
   tab = begin()
   tab.key_down("space")

@@ -9,9 +9,9 @@ pub const first_cake = "Sponge cake, 0 of 3 stars"
 pub const hold_button = "Hold to freeze your eyes"
 
 // Opens a known room, and begins the evening.
-pub fn begin(room: Int = 1, night: Night = :sponge, has_sound: Bool = false) -> BrowserTab {
+pub fn begin(room: Int = 1, night: Night = :sponge, has_sound: Bool = false, frame_rate: Int = 10) -> BrowserTab {
   tab = open_tab("/?room={room}")
-  tab.set_frame_rate(10)
+  tab.set_frame_rate(frame_rate)
 
   // Without a fake speaker, sound would move the test to Chromium, which is much slower.
   if not has_sound { tab.store(:local, "who-ate-the-cake-muted", "true") }
@@ -128,6 +128,8 @@ pub fn Replay.follow_card(edit self, name: Str) -> List<Text> {
 }
 
 pub fn Replay.card(self, name: Str) -> Text { @tab.texts(css(".place-{name} small")).join("") }
+
+pub fn Replay.speech(self) -> Text { @tab.texts(css(".speech")).join("") }
 
 pub fn Replay.advice(self) -> Text { @tab.texts(css(".advice")).join("") }
 

@@ -1,7 +1,7 @@
-// Whether she calls it staring or lingering, as the player hears it and reads it.
+// The reason that she gives for a search, as the player hears it and reads it.
 import test_tabs { css }
 import ./playing { Replay, clock }
-import ./rules/players { hold }
+import ./rules/players { hold, tap }
 
 with test_tabs
 
@@ -12,7 +12,7 @@ test "eyes that only slowed over the plate are said to have lingered" {
   var replay = Replay(:sponge, 1, [])
   replay.play_until(6.5s)
   expect clock(replay.tab) == "7:06"
-  expect replay.tab.texts(css(".speech")) == ["Your eyes lingered on the plant."]
+  expect replay.speech() == "Your eyes lingered on the plant."
   expect replay.her_lines() == [lingered_on_the_plant]
   expect replay.heading() == "Caught at 7:13"
 }
@@ -56,4 +56,24 @@ test "a stare that has faded to nothing doesn't turn later lingering into starin
   expect replay.her_lines().last()
     == "7:35 Biscuit's eyes lingered on the piano. I found the cake plate, licked clean."
   expect replay.heading() == "Caught at 7:35"
+}
+
+// The tie itself is shown in rules/evening.tests.
+test "of two hunches that appeal alike, she follows the one on the left" {
+  set_time_limit(120s)
+  var replay = Replay(:carrot, 22, [])
+  expect replay.tab.texts(css(".places li:has(.lens) b")) == ["Curtains"]
+  expect replay.her_lines()[0]
+    == "7:06 I had a hunch about the curtains. I found a very small spoon, recently used."
+}
+
+test "her note gives her latest reason, and not the one that she set out for" {
+  set_time_limit(120s)
+  var replay = Replay(:carrot, 75, [hold(2.9s, 3.4s), tap(7.5s), hold(9.7s, 12.7s)])
+  replay.play_until(6s)
+  expect replay.speech() == "You were staring at the piano."
+  replay.play_until(16.5s)
+  expect replay.speech() == "Why won't you look at the piano?"
+  expect replay.her_lines()
+    == ["7:17 Biscuit wouldn't look at the piano. I found the cake plate, licked clean."]
 }

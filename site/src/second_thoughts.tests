@@ -31,7 +31,7 @@ test "she comes back to the plate's new place, if he slows on it and then avoids
   expect replay.tab.texts(css(".advice"))
     == ["You're avoiding the plant. Drift past it while she's watching."]
   replay.play_until(69s)
-  expect replay.tab.texts(css(".speech")) == ["I'll try the plant again."]
+  expect replay.speech() == "I'll try the plant again."
   expect replay.her_lines().last()
     == "8:13 Biscuit wouldn't look at the plant. I found the cake plate, licked clean."
   expect replay.heading() == "Caught at 8:13" and stars(replay) == 0

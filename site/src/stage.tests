@@ -1,6 +1,7 @@
 // What she says aloud, and the warning of when she's looking.
 import test_tabs { css, wait }
-import ./playing { begin, drawn_x }
+import ./playing { Replay, begin, drawn_x }
+import ./rules/players { hold_from }
 
 with test_tabs
 
@@ -29,4 +30,18 @@ test "when she calls bedtime, nobody's face is beside her words, even just after
   wait(1s)
   expect tab.texts(css(".speech")) == ["Right. Bedtime, all of you."]
   expect tab.count(css(".speech svg")) == 0 and tab.count(css(".outcry")) == 0
+}
+
+test "she melts when his eyes rest on her, and he doesn't look shifty" {
+  var replay = Replay(:sponge, 2, [hold_from(2s)])
+  replay.play_until(4s)
+  expect replay.speech() == "Oh, don't give me those eyes."
+  expect replay.tab.count(css(".owner .heart")) == 2
+  expect replay.tab.attribute(css(".case .bar"), "aria-valuenow") == "0"
+}
+
+test "she only wonders as she watches his eyes drift" {
+  var replay = Replay(:sponge, 1, [])
+  replay.play_until(3.5s)
+  expect replay.speech() == "Hmm…" and replay.tab.count(css(".heart")) == 0
 }

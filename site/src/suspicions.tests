@@ -1,5 +1,5 @@
 import test_tabs { BrowserTab, css, wait }
-import ./playing { Replay, begin, stare_at_toddler }
+import ./playing { Replay, begin, drawn_in, stare_at_toddler }
 import ./rules/players { hold, tap }
 
 with test_tabs
@@ -60,4 +60,20 @@ test "a helper that she has searched can still be ready, and its picture stays f
   expect replay.card("toddler") == "Searched"
   replay.play_until(15.8s)
   expect replay.card("toddler") == "Ready" and replay.tab.texts(css(".bare b")) == ["Toddler"]
+}
+
+test "an empty place's card keeps a faded picture for the last thing that she took from it" {
+  set_time_limit(120s)
+  var replay = Replay(:carrot, 48, [tap(8.5s), tap(12.5s), hold(13.8s, 15.8s)])
+  faded_card = ".place-armchair.bare"
+
+  // She has taken the sock.
+  replay.play_until(7s)
+  expect replay.card("armchair") == "Searched" and drawn_in(replay.tab, faded_card) == "toddler"
+  replay.play_until(16s)
+  expect replay.card("armchair") == "Blames cat" and replay.tab.count(css(faded_card)) == 0
+
+  // And now the hairball.
+  replay.play_until(25s)
+  expect replay.card("armchair") == "Searched" and drawn_in(replay.tab, faded_card) == "cat"
 }

@@ -41,3 +41,25 @@ test "a tap that's over between two frames is a wink too, unless she's watching 
   replay.tab.press("space")
   expect replay.card("cat") == "Ready"
 }
+
+test "a tap of Space while Enter is down is part of one long press, and no wink" {
+  var replay = Replay(:carrot, 0, [])
+  replay.play_until(1.7s)
+  expect replay.tab.texts(css(".in-sight b")) == ["Cat"]
+  replay.tab.key_down("enter")
+  replay.tab.press("space")
+  replay.play_until(1.8s)
+  expect replay.card("cat") == "Blames cat"
+  replay.play_until(2.2s)
+  replay.tab.key_up("enter")
+  replay.play_until(2.5s)
+  expect replay.card("cat") == "Blames cat"
+}
+
+test "the same tap of Space, without Enter, is a wink" {
+  var replay = Replay(:carrot, 0, [])
+  replay.play_until(1.7s)
+  replay.tab.press("space")
+  replay.play_until(1.8s)
+  expect replay.card("cat") == "Ready"
+}

@@ -1,5 +1,5 @@
 import ./evening { Evening }
-import ./players { play_presses, tap }
+import ./players { hold, play_presses, tap }
 
 test "a wink makes a helper ready only on the cakes that it helps with" {
   var helps = List<Text>()
@@ -30,6 +30,13 @@ test "the cat goes there and back at her walking speed, even while she's looking
   expect sending_the_cat(307).hidden_at(:piano) == :hairball
   expect sending_the_cat(372).hidden_at(:cat) is none
   expect sending_the_cat(373).errand == :done and sending_the_cat(373).hidden_at(:cat) == :whiskers
+}
+
+test "the cat can reach a place in the very tick that her search of it ends, and is first" {
+  var evening = play_presses(:carrot, 8, [tap(1.4s), hold(4s, 12.3s), tap(12.4s)], ticks: 1316)
+  expect evening.hidden_at(:plant) == :spoon and evening.notes.is_empty()
+  _ = evening.step(false)
+  expect evening.notes.map(note => note.clue) == [:found(:hairball, :plant, :staring)]
 }
 
 test "the cat goes to any furniture but the plate's, and otherwise stays ready" {

@@ -77,3 +77,10 @@ test "her best first hunch is no more likely to be the plate's place than any ot
     expect 250 <= times_first <= 350 and 250 <= times_last <= 350
   }
 }
+
+test "when two places appeal to her exactly alike, she takes the one on the left" {
+  owner = Evening(:carrot, 22).owner
+  expect owner.mind.appeal(:curtains, owner.position)
+    == owner.mind.appeal(:armchair, owner.position)
+  expect owner.goal() == :curtains
+}
