@@ -5,7 +5,7 @@ import assert from "node:assert/strict";
 import { withChromium } from "./support/chromium.mjs";
 import { contrast, pointsIn } from "./support/picture.mjs";
 
-const parts = ["hunch", "staring", "avoiding"];
+const parts = ["hunch", "looks", "avoiding"];
 
 function inset({ left, top, right, bottom }, pixels) {
   return { left: left + pixels, top: top + pixels, right: right - pixels, bottom: bottom - pixels };
@@ -29,11 +29,11 @@ async function expectBarsLikeKey(tab, picture) {
   for (const part of parts) key[part] = picture.colorsIn(inset(await tab.box(`.legend .${part}`), 2));
 
   // The two solid parts differ in brightness and the third is striped, so none depends on its hue.
-  expectPlain(key.hunch[0], key.staring[0], "a stare, beside her hunch,");
+  expectPlain(key.hunch[0], key.looks[0], "a stare, beside her hunch,");
   expectPlain(key.avoiding[0], key.avoiding[1], "a stripe of avoidance");
   for (const place of ["curtains", "armchair", "toddler", "sofa", "plant", "cat", "piano"]) {
     const bar = await tab.box(`.place-${place} .bar`), empty = colorAlong(picture, bar, 0.56);
-    const shown = ["hunch", place === "toddler" ? "staring" : "avoiding"];
+    const shown = ["hunch", place === "toddler" ? "looks" : "avoiding"];
     for (const part of shown) {
       const box = await tab.box(`.place-${place} .${part}`), [color] = picture.colorsIn(inset(box, 2));
       assert.deepEqual(color, key[part][0], `the ${place}'s ${part} is drawn as in the key`);

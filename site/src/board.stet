@@ -88,7 +88,7 @@ view Briefing() {
 
   <section class="briefing" class.long={not @helpers.is_empty()}>
     <p>
-      "The plate is hidden by " <b>{game.evening.stash.evidence.phrase}</b>
+      "The plate is hidden by " <b>{game.evening.stash.last_plate_place.phrase}</b>
       ". Keep her away from it until {clock_time(game.evening.night.bedtime)}."
     </p>
     if not @helpers.is_empty() {

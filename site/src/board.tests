@@ -23,7 +23,7 @@ test "on every cake, the briefing and the cards say where the plate really is" {
     tab = open_tab("/?room={Int(night) + 2}")
     tab.click("{night.cake}, 0 of 3 stars")
     stash = Evening(night, Int(night) + 2).stash
-    expect tab.texts(css(".briefing b")) == ["the {stash.evidence.name}"]
+    expect tab.texts(css(".briefing b")) == ["the {stash.last_plate_place.name}"]
     for place in Place.all {
       label = match (stash.item_at(place) else panic("the deal fills every place")) {
         :plate => "The plate!"

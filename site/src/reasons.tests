@@ -49,10 +49,10 @@ test "a stare that has faded to nothing doesn't turn later lingering into starin
   set_time_limit(120s)
   var replay = Replay(:sponge, 16, [hold(3s, 3.2s)])
   replay.play_until(3.2s)
-  expect replay.tab.attribute(css(".place-piano .staring"), "style") != "width: 0%;"
+  expect replay.tab.attribute(css(".place-piano .looks"), "style") != "width: 0%;"
   replay.play_until(23.9s)
   expect clock(replay.tab) == "7:23"
-  expect replay.tab.attribute(css(".place-piano .staring"), "style") == "width: 0%;"
+  expect replay.tab.attribute(css(".place-piano .looks"), "style") == "width: 0%;"
   expect replay.her_lines().last()
     == "7:35 Biscuit's eyes lingered on the piano. I found the cake plate, licked clean."
   expect replay.heading() == "Caught at 7:35"

@@ -25,7 +25,7 @@ ol, ul { margin: 0; padding: 0; list-style: none; }
 .places .trace small { color: #ffa79f; font-weight: 700; }
 .places .plate { background: #6e2230; }
 .places .plate small { color: #ffe1dd; }
-.places .searched small { color: var(--soft); }
+.places .emptied small { color: var(--soft); }
 .places .bare > :global(svg) { opacity: 0.35; filter: grayscale(1); }
 .places :is(.ready, .away) small { justify-self: start; padding: 0 0.4em; border-radius: 1em; color: var(--ink); font-weight: 700; }
 .places .ready small { background: var(--safe); }
@@ -54,7 +54,7 @@ ol, ul { margin: 0; padding: 0; list-style: none; }
 .bar { display: flex; height: 0.7rem; overflow: hidden; border-radius: 1rem; background: #150f1c; }
 .bar i { flex: none; }
 .hunch { background: var(--hunch); }
-.staring { background: var(--stare); }
+.looks { background: var(--stare); }
 .avoiding { background: repeating-linear-gradient(-55deg, var(--avoid) 0 4px, #7e57e8 4px 7px); }
 .doubt { background: var(--alarm); }
 
@@ -135,7 +135,7 @@ ol, ul { margin: 0; padding: 0; list-style: none; }
   .bar, .legend i, .lens { forced-color-adjust: none; outline: 1px solid CanvasText; }
   .bar, .case, .case .bar { background: Canvas; }
   .hunch { background: #7d728c; }
-  .staring, .doubt { background: CanvasText; }
+  .looks, .doubt { background: CanvasText; }
   .avoiding { background: repeating-linear-gradient(-55deg, #8a5cf6 0 4px, Canvas 4px 7px); }
   .lens { --to-do: var(--night); }
 

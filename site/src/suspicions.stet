@@ -35,12 +35,13 @@ pub view PlaceCards(evening: Evening) {
   </ol>
 }
 
-type Status = hiding | searched | ready | away
+// A card says "Searched" only while its place is `emptied`, and not once a helper has refilled it.
+type Status = hiding | emptied | ready | away
 
 fn status_of(evening: Evening, place: Place) -> Status {
   if evening.errand.is_ready_at(place) { return :ready }
   if evening.errand.is_away_from(place) { return :away }
-  if evening.hidden_at(place) is none { :searched } else { :hiding }
+  if evening.hidden_at(place) is none { :emptied } else { :hiding }
 }
 
 // An empty place keeps a faded picture of the last thing that she took from it.
@@ -67,7 +68,7 @@ view PlaceCard(
     class.plate={item == :plate}
     class.trace={item.suspect == :dog and not is_empty}
     class.bare={is_empty}
-    class.searched={status == :searched}
+    class.emptied={status == :emptied}
     class.ready={status == :ready}
     class.away={status == :away}
     class.in-sight={is_in_sight}
@@ -78,7 +79,7 @@ view PlaceCard(
     <small>
       match status {
         :hiding => "{what_it_hides(item)}"
-        :searched => "Searched"
+        :emptied => "Searched"
         :ready => "Ready"
         :away => "Away"
       }
@@ -110,7 +111,7 @@ view SuspicionBar(place: Place, lead: Lead) {
     aria-valuenow={lead.suspicion()}
   >
     <i class="hunch" style.width="{percent(lead.hunch, full_bar)}%"></i>
-    <i class="staring" style.width="{percent(lead.staring, full_bar)}%"></i>
+    <i class="looks" style.width="{percent(lead.looks, full_bar)}%"></i>
     <i class="avoiding" style.width="{percent(lead.avoiding(), full_bar)}%"></i>
   </div>
 }
@@ -120,7 +121,7 @@ fn percent(part: Int, whole: Int) -> F64 { F64(part * 1000 / whole) / 10.0 }
 pub view Legend() {
   <p class="legend">
     <span><i class="hunch"></i>"Her hunch"</span>
-    <span><i class="staring"></i>"You stared or lingered"</span>
+    <span><i class="looks"></i>"You stared or lingered"</span>
     <span><i class="avoiding"></i>"You avoided it"</span>
   </p>
 }

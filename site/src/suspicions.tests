@@ -23,7 +23,7 @@ test "each card says what its place hides" {
 test "the key says what each part of a bar is for" {
   tab = begin()
   expect tab.texts(css(".legend span")) == ["Her hunch", "You stared or lingered", "You avoided it"]
-  expect tab.texts(css(".legend span:has(.staring)")) == ["You stared or lingered"]
+  expect tab.texts(css(".legend span:has(.looks)")) == ["You stared or lingered"]
 }
 
 test "the bars move only while she watches, and the lens follows her goal" {
@@ -38,7 +38,7 @@ test "the bars move only while she watches, and the lens follows her goal" {
   wait(6s)
   expect bars(tab) == "419 444 1018 447 448 447 434"
   expect width(tab, ".place-toddler .hunch").contains("29.8%")
-  expect width(tab, ".place-toddler .staring").contains("42.8%")
+  expect width(tab, ".place-toddler .looks").contains("42.8%")
   expect width(tab, ".place-plant .avoiding").contains("0.7%")
   expect width(tab, ".doubt").contains("57.5%")
 }
@@ -49,7 +49,7 @@ test "the tally counts her clues, and a searched place says so" {
   expect tab.texts(css(".tally li")) == ["Cat: 0", "Toddler: 0", "You: 0"]
   wait(11s)
   expect tab.texts(css(".tally li")) == ["Cat: 0", "Toddler: 1", "You: 1"]
-  expect tab.texts(css(".searched b")) == ["Toddler"]
+  expect tab.texts(css(".emptied b")) == ["Toddler"]
   expect tab.texts(css(".place-toddler small")) == ["Searched"]
 }
 

@@ -41,7 +41,7 @@ view Poster() {
     role="img"
     aria-label="A guilty dog beside an empty cake stand"
   >
-    <LivingRoom minutes={420} dusk={0.0} searched={none} evidence={none}/>
+    <LivingRoom minutes={420} dusk={0.0} being_searched={none} plate_place={none}/>
     <rect y="640" width="1190" height="60" fill="#a8413c"/>
     <g transform="translate(716 424)"><Figure pose={:watching} faces_left={false}/></g>
     <g transform="translate(414 560) scale(0.8)"><EmptyStand/></g>

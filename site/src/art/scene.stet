@@ -14,21 +14,20 @@ const ticks_to_show_a_wink = 40
 
 pub view Scene(evening: Evening) {
   live look = (x_of(evening.gaze.position) - dog_x) / dog_x
-  live is_plate_carried = evening.errand.carried_plate() is not none
 
   <svg viewBox="0 70 1190 560" role="img" aria-label="The living room">
     <LivingRoom
       minutes={night.minutes_since_noon(evening.now)}
       dusk={F64(evening.now / 50 * 50) / F64(evening.night.bedtime)}
-      searched={place_being_searched(evening)}
-      evidence={if @is_plate_carried { none } else { some(evening.stash.evidence) }}
+      being_searched={place_being_searched(evening)}
+      plate_place={evening.plate_place()}
       errand={evening.errand}
     />
     if evening.errand is :away(outing) {
-      <Helper
+      <WalkingHelper
         outing={outing}
         heading={outing.next_stop(evening.stash)}
-        has_plate={@is_plate_carried}
+        has_plate={evening.errand.carried_plate() is not none}
       />
     }
     <Searcher evening={evening}/>
@@ -50,7 +49,7 @@ fn is_winking(evening: Evening) -> Bool {
     and not evening.is_over()
 }
 
-view Helper(outing: Outing, heading: Place, has_plate: Bool) {
+view WalkingHelper(outing: Outing, heading: Place, has_plate: Bool) {
   live facing = if heading.middle < outing.position { -1 } else { 1 }
 
   <g class="helper" transform="translate({x_of(outing.position)} 430) scale({@facing} 1)">

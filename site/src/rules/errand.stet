@@ -50,7 +50,7 @@ pub spec fn Errand.fits(self, stash: Stash) -> Bool {
     and stash.has(:plate) == (@carried_plate() is none)
     and if self is :away(outing) and outing.leg != :returning {
       outing.target is not :cat | :toddler and match outing.helper {
-        :cat => outing.leg == :delivering and outing.target != stash.evidence
+        :cat => outing.leg == :delivering and outing.target != stash.last_plate_place
         :toddler => stash.item_at(outing.target) is none
       }
     } else {
@@ -72,7 +72,7 @@ pub fn Errand.wink_at(edit self, place: Place, night: Night, stash: Stash) {
     :away(_) | :done => old self
     _ if place == :cat and night is :carrot | :wedding => :ready(:cat)
     _ if place == :toddler and night is :birthday | :wedding => :ready(:toddler)
-    :ready(:cat) if is_furniture and place != stash.evidence =>
+    :ready(:cat) if is_furniture and place != stash.last_plate_place =>
       :away(Outing { helper: :cat, target: place, leg: :delivering, position: Place.cat.middle })
     :ready(:toddler) if is_furniture and stash.item_at(place) is none => :away(Outing {
       helper: :toddler,
@@ -94,7 +94,7 @@ pub fn Errand.wink_at(edit self, place: Place, night: Night, stash: Stash) {
 
 fn can_be_sent(helper: Helper, furniture: Place, stash: Stash) -> Bool {
   match helper {
-    :cat => furniture != stash.evidence
+    :cat => furniture != stash.last_plate_place
     :toddler => stash.item_at(furniture) is none
   }
 }
@@ -102,7 +102,7 @@ fn can_be_sent(helper: Helper, furniture: Place, stash: Stash) -> Bool {
 // Where it's going on this leg.
 pub fn Outing.next_stop(self, stash: Stash) -> Place {
   match @leg {
-    :fetching => stash.evidence
+    :fetching => stash.last_plate_place
     :delivering => @target
     :returning => @helper.home
   }

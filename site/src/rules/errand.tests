@@ -41,7 +41,7 @@ test "the cat can reach a place in the very tick that her search of it ends, and
 
 test "the cat goes to any furniture but the plate's, and otherwise stays ready" {
   stash = Evening(:carrot, 0).stash
-  expect stash.evidence == :plant
+  expect stash.last_plate_place == :plant
   for place in Place.all {
     var errand = Errand.ready(:cat)
     errand.wink_at(place, :carrot, stash)

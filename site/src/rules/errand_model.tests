@@ -44,7 +44,7 @@ fn Model.new(evening: Evening) -> Model {
     gaze: evening.gaze,
     owner: evening.owner,
     things: Map.of(Place.all, place => (place, evening.hidden_at(place) else panic("it's empty"))),
-    plate: evening.stash.evidence.middle,
+    plate: evening.stash.last_plate_place.middle,
   }
 }
 

@@ -76,13 +76,13 @@ pub fn Evening.new(night: Night, seed: Int) -> Evening {
   claim result.owner.mind == mind_drawn_blind(seed, night.traces)
 
   // The plate does decide where she comes in, which is never near it.
-  claim room.distance(result.owner.position, result.stash.evidence.middle) >= 2 * room.share
+  claim room.distance(result.owner.position, result.stash.last_plate_place.middle) >= 2 * room.share
 
   var rng = random.new(seed)
   stash = Stash.deal(edit rng, night.traces)
 
   // She comes in at the far side of the room from the plate.
-  start = if stash.evidence.middle < room.width / 2 { Place.cat } else { Place.armchair }
+  start = if stash.last_plate_place.middle < room.width / 2 { Place.cat } else { Place.armchair }
   owner = Owner(Mind(first_hunches(edit rng)), start.middle)
   Evening { night, stash, gaze: Gaze(:toddler), owner }
 }
@@ -115,10 +115,19 @@ spec fn Evening.is_plate_at(self, position: Position) -> Bool {
   }
 }
 
+// The furniture that the plate is at, unless it's being carried. Once she has found it, this is
+// where she did.
+pub fn Evening.plate_place(self) -> Place? {
+  claim has_plate(@notes)
+    or every place: Place { (result == place) == (@hidden_at(place) == :plate) }
+
+  if @errand.carried_plate() is none { some(@stash.last_plate_place) } else { none }
+}
+
 pub fn Evening.plate_position(self) -> Position {
   claim has_plate(@notes) or @is_plate_at(result)
 
-  @errand.carried_plate() else @stash.evidence.middle
+  @errand.carried_plate() else @stash.last_plate_place.middle
 }
 
 pub fn Evening.is_caught(self) -> Bool { @notes.any(note => note.clue.is_plate()) }
@@ -161,10 +170,10 @@ pub fn Evening.step(edit self, is_held: Bool) -> Finding? {
     sees_them_slow = old @owner.attention == :looking
       and not old @is_over()
       and @glimpse() == Glimpse { sight: :place(place), pace: :lingering }
-    after.is_searched == (before.is_searched or is_just_searched)
+    after.was_ever_searched == (before.was_ever_searched or is_just_searched)
       and after.is_reopened
         == (not is_just_searched
-          and (before.is_reopened or (before.is_searched and sees_them_slow)))
+          and (before.is_reopened or (before.was_ever_searched and sees_them_slow)))
   }
 
   // A helper that's away moves before her search ends.
@@ -187,7 +196,7 @@ pub fn Evening.step(edit self, is_held: Bool) -> Finding? {
   }
 
   // She takes away what she finds, and nothing else moves unless a helper moves it.
-  claim @stash.evidence == moved.1.evidence
+  claim @stash.last_plate_place == moved.1.last_plate_place
   claim every place: Place {
     is_taken =
       result is some(:search(searched, _)) and searched == place and not moved.0.is_away_from(place)
@@ -296,7 +305,7 @@ pub fn only_slow_eyes_reopen(night: Night, seed: Int, inputs: [Input], place: Pl
 
   var evening = Evening(night, seed), is_searched = false, has_slowed_since = false
   for input in inputs {
-    invariant evening.owner.mind.lead(place).is_searched == is_searched
+    invariant evening.owner.mind.lead(place).was_ever_searched == is_searched
 
     // What she has in mind keeps step with what an onlooker would have seen.
     invariant evening.owner.mind.lead(place).is_reopened == has_slowed_since
@@ -314,7 +323,7 @@ pub fn only_slow_eyes_reopen(night: Night, seed: Int, inputs: [Input], place: Pl
 
   lead = evening.owner.mind.lead(place)
   lead.is_reopened == has_slowed_since
-    and (not is_searched or has_slowed_since or lead.suspicion() == lead.hunch + lead.staring)
+    and (not is_searched or has_slowed_since or lead.suspicion() == lead.hunch + lead.looks)
 }
 
 // However the button is pressed, no place is reopened before the toddler has picked up the plate.
@@ -327,7 +336,7 @@ pub fn only_a_moved_plate_reopens(night: Night, seed: Int, inputs: [Input], plac
     invariant has_moved or evening.errand.carried_plate() is none
     invariant has_moved
       or evening.is_caught()
-      or not evening.owner.has_searched(evening.stash.evidence)
+      or not evening.owner.has_searched(evening.stash.last_plate_place)
     invariant has_moved or not evening.owner.mind.lead(place).is_reopened
 
     if input.has_tapped { evening.let_go_between_ticks() }

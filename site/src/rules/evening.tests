@@ -1,12 +1,12 @@
 import ./players { play, results }
 
-fn evening_with_plate_at(evidence: Place) -> Evening {
+fn evening_with_plate_at(plate_place: Place) -> Evening {
   var seed = 0
-  while Evening(:sponge, seed).stash.evidence != evidence { seed += 1 }
+  while Evening(:sponge, seed).stash.last_plate_place != plate_place { seed += 1 }
   Evening(:sponge, seed)
 }
 
-test "staring at the evidence leads her straight to it" {
+test "staring at the plate leads her straight to it" {
   var evening = evening_with_plate_at(:sofa)
   while not evening.is_over() { _ = evening.step(evening.glimpse().sight == :place(:sofa)) }
   expect evening.is_caught() and evening.now < 1500
@@ -69,8 +69,8 @@ test "her best first hunch is no more likely to be the plate's place than any ot
     for seed in 0..2100 {
       evening = Evening(night, seed)
       by_hunch = Place.all.sorted_by(place => evening.owner.mind.lead(place).hunch)
-      if by_hunch.last() == evening.stash.evidence { times_first += 1 }
-      if by_hunch.first() == evening.stash.evidence { times_last += 1 }
+      if by_hunch.last() == evening.stash.last_plate_place { times_first += 1 }
+      if by_hunch.first() == evening.stash.last_plate_place { times_last += 1 }
     }
 
     // Chance gives 300 of each, give or take 16.

@@ -18,7 +18,7 @@ test "held eyes stay put, and go on the same way when they're let go" {
   expect gaze.position == 4280 and gaze.pace == :drifting
 }
 
-test "the eyes slow to half speed over the evidence" {
+test "the eyes slow to half speed over the plate" {
   var gaze = Gaze(:sofa)
   gaze.step(false, 30, Place.sofa.middle)
   expect gaze.position == 5965 and gaze.pace == :lingering

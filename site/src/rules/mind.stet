@@ -3,7 +3,7 @@ import ./gaze { Glimpse }
 import ./room { Place, Position, distance }
 
 // Suspicion is counted in points. Time is counted only in the ticks that she spends watching.
-const most_from_staring = 600
+const most_from_looks = 600
 const most_from_avoiding = 900
 const ticks_before_avoiding_shows = 450
 const longest_ignored = ticks_before_avoiding_shows + most_from_avoiding
@@ -17,7 +17,7 @@ const comfort_of_eye_contact = 5
 
 pub type Hunch = Int where 0 <= it <= 500
 pub type Doubt = Int where 0 <= it <= most_doubt
-type Staring = Int where 0 <= it <= most_from_staring
+type Looks = Int where 0 <= it <= most_from_looks
 type Ignored = Int where 0 <= it <= longest_ignored
 
 // The main reason that she suspects a place.
@@ -27,54 +27,54 @@ pub type Reason = hunch | staring | lingering | avoiding
 pub data Lead {
   hunch: Hunch,
   // What his looks at it have added, whether his eyes were frozen or only slow.
-  staring: Staring = 0,
+  looks: Looks = 0,
   // Whether she has seen them frozen on it since that last stood at nothing.
   has_seen_freeze: Bool = false,
   ticks_ignored: Ignored = 0,
-  is_searched: Bool = false,
+  was_ever_searched: Bool = false,
   // Whether she has seen his eyes slow on it since she last searched it.
   is_reopened: Bool = false,
-} where (staring > 0 or not has_seen_freeze) and (is_searched or not is_reopened)
+} where (looks > 0 or not has_seen_freeze) and (was_ever_searched or not is_reopened)
 
 // Once she has searched a place, she doesn't care that the dog ignores it, until it's reopened.
-fn Lead.is_settled(self) -> Bool { @is_searched and not @is_reopened }
+fn Lead.is_settled(self) -> Bool { @was_ever_searched and not @is_reopened }
 
 pub fn Lead.avoiding(self) -> Int {
   // Avoiding a reopened place counts just as it does for an unsearched one.
-  claim result == held_against(self) - @hunch - @staring
+  claim result == held_against(self) - @hunch - @looks
 
   if @is_settled() { 0 } else { max(@ticks_ignored - ticks_before_avoiding_shows, 0) }
 }
 
-pub fn Lead.suspicion(self) -> Int { @hunch + @staring + @avoiding() }
+pub fn Lead.suspicion(self) -> Int { @hunch + @looks + @avoiding() }
 
 pub fn Lead.reason(self) -> Reason {
   // She never gives a reason that she didn't see.
-  claim if result == :staring { @staring > 0 and @has_seen_freeze }
-  claim if result == :lingering { @staring > 0 and not @has_seen_freeze }
+  claim if result == :staring { @looks > 0 and @has_seen_freeze }
+  claim if result == :lingering { @looks > 0 and not @has_seen_freeze }
   claim if result == :avoiding { @ticks_ignored > ticks_before_avoiding_shows }
 
   // The reason that she gives is the stronger one, and she owns up to any long stare or avoidance.
-  claim if result is :staring | :lingering { @staring >= @avoiding() }
-  claim if result == :avoiding { not @is_settled() and @avoiding() > @staring }
-  claim if result == :hunch { @staring < 100 and @avoiding() < 100 }
+  claim if result is :staring | :lingering { @looks >= @avoiding() }
+  claim if result == :avoiding { not @is_settled() and @avoiding() > @looks }
+  claim if result == :hunch { @looks < 100 and @avoiding() < 100 }
 
   worth_mentioning = 100
-  if max(@staring, @avoiding()) < worth_mentioning { return :hunch }
-  if @staring < @avoiding() { return :avoiding }
+  if max(@looks, @avoiding()) < worth_mentioning { return :hunch }
+  if @looks < @avoiding() { return :avoiding }
   if @has_seen_freeze { :staring } else { :lingering }
 }
 
 fn Lead.looked_at(self, interest: Size) -> Lead {
-  Lead { ..self, staring: min(@staring + interest, most_from_staring), ticks_ignored: 0 }
+  Lead { ..self, looks: min(@looks + interest, most_from_looks), ticks_ignored: 0 }
 }
 
 // An old stare fades from her mind while she watches the dog look somewhere else.
 fn Lead.ignored(self, ticks: Size = 1) -> Lead {
   Lead {
     ..self,
-    staring: max(@staring - ticks, 0),
-    has_seen_freeze: @has_seen_freeze and @staring > ticks,
+    looks: max(@looks - ticks, 0),
+    has_seen_freeze: @has_seen_freeze and @looks > ticks,
     ticks_ignored: min(@ticks_ignored + ticks, longest_ignored),
   }
 }
@@ -82,7 +82,7 @@ fn Lead.ignored(self, ticks: Size = 1) -> Lead {
 fn Lead.after_seeing(self, place: Place, glimpse: Glimpse) -> Lead {
   if glimpse.sight != :place(place) { return @ignored() }
   has_seen_freeze = @has_seen_freeze or glimpse.pace == :frozen
-  is_reopened = @is_reopened or (@is_searched and glimpse.pace == :lingering)
+  is_reopened = @is_reopened or (@was_ever_searched and glimpse.pace == :lingering)
   Lead { ..@looked_at(glimpse.pace.interest), has_seen_freeze, is_reopened }
 }
 
@@ -109,9 +109,9 @@ pub fn Mind.watch(edit self, glimpse: Glimpse) -> Bool {
     after = @lead(place)
     if glimpse.sight == :place(place) {
       after.ticks_ignored == 0
-        and after.staring == min(before.staring + glimpse.pace.interest, most_from_staring)
+        and after.looks == min(before.looks + glimpse.pace.interest, most_from_looks)
     } else {
-      after.staring == max(before.staring - 1, 0)
+      after.looks == max(before.looks - 1, 0)
         and after.ticks_ignored == min(before.ticks_ignored + 1, longest_ignored)
     }
   }
@@ -120,19 +120,21 @@ pub fn Mind.watch(edit self, glimpse: Glimpse) -> Bool {
   claim every place: Place {
     is_frozen_on_it = glimpse == Glimpse { sight: :place(place), pace: :frozen }
     @lead(place).has_seen_freeze
-      == (@lead(place).staring > 0 and (is_frozen_on_it or old @lead(place).has_seen_freeze))
+      == (@lead(place).looks > 0 and (is_frozen_on_it or old @lead(place).has_seen_freeze))
   }
 
   // Only slow eyes that rest on a searched place reopen it, and no look settles it again.
   claim every place: Place {
     is_slow_on_it = glimpse == Glimpse { sight: :place(place), pace: :lingering }
     @lead(place).is_reopened
-      == (old @lead(place).is_reopened or (old @lead(place).is_searched and is_slow_on_it))
+      == (old @lead(place).is_reopened or (old @lead(place).was_ever_searched and is_slow_on_it))
   }
 
   // Watching leaves her hunches alone, and is no substitute for a search.
   claim every place: Place { @lead(place).hunch == old @lead(place).hunch }
-  claim every place: Place { @lead(place).is_searched == old @lead(place).is_searched }
+  claim every place: Place {
+    @lead(place).was_ever_searched == old @lead(place).was_ever_searched
+  }
 
   // Meeting her eye never makes her doubt him more, and anything else does.
   claim if glimpse.sight == :owner { not result and @doubt <= old @doubt }
@@ -157,12 +159,12 @@ pub fn Mind.watch(edit self, glimpse: Glimpse) -> Bool {
 
 // A search settles most of what she held against a place, but a new stare can bring her back.
 pub fn Mind.rule_out(edit self, place: Place) {
-  claim @lead(place).is_searched and not @lead(place).is_reopened
-  claim @lead(place).staring == 0 and @lead(place).hunch <= old @lead(place).hunch / 2
+  claim @lead(place).was_ever_searched and not @lead(place).is_reopened
+  claim @lead(place).looks == 0 and @lead(place).hunch <= old @lead(place).hunch / 2
   claim every other: Place { other == place or @lead(other) == old @lead(other) }
   claim @doubt == old @doubt
 
-  @leads[Int(place)] = Lead { hunch: @lead(place).hunch / 3, is_searched: true }
+  @leads[Int(place)] = Lead { hunch: @lead(place).hunch / 3, was_ever_searched: true }
 }
 
 // How much she wants to search a place, allowing for the walk.
@@ -202,7 +204,7 @@ pub fn Mind.will_be_set_on(
   var later = self
   later.leads[Int(goal)] = @lead(goal).ignored(ticks: ticks)
   for decoy in decoys {
-    later.leads[Int(decoy)] = @lead(decoy).looked_at(most_from_staring)
+    later.leads[Int(decoy)] = @lead(decoy).looked_at(most_from_looks)
   }
 
   later.lead(goal).avoiding() > 0
@@ -211,10 +213,10 @@ pub fn Mind.will_be_set_on(
 
 // What her suspicion of a place should come to. It's kept apart from the code that it checks.
 spec fn held_against(lead: Lead) -> Int {
-  does_avoiding_count = not lead.is_searched or lead.is_reopened
+  does_avoiding_count = not lead.was_ever_searched or lead.is_reopened
   is_avoided = does_avoiding_count and lead.ticks_ignored > ticks_before_avoiding_shows
   for_avoiding = if is_avoided { lead.ticks_ignored - ticks_before_avoiding_shows } else { 0 }
-  lead.hunch + lead.staring + for_avoiding
+  lead.hunch + lead.looks + for_avoiding
 }
 
 // Her hunches are about level, and she holds nothing else against any place.
@@ -235,7 +237,7 @@ pub fn a_stare_draws_her(edit mind: Mind, place: Place, from: Position) -> Bool 
       hunch = at_first.lead(other).hunch
       mind.lead(other)
         == if other == place {
-          Lead { hunch, staring: ticks * 5, has_seen_freeze: ticks > 0 }
+          Lead { hunch, looks: ticks * 5, has_seen_freeze: ticks > 0 }
         } else {
           Lead { hunch, ticks_ignored: ticks }
         }

@@ -24,7 +24,7 @@ test "a stare has to be long enough to pay for the walk" {
   expect mind.lead(:piano).reason() == :staring
 }
 
-test "a passing look is no stare, but guilty lingering is" {
+test "a passing look adds nothing to her suspicion, but guilty lingering does" {
   var mind = open_mind()
   _ = watch_for(edit mind, 60, :place(:sofa), pace: :drifting)
   expect mind.lead(:sofa).suspicion() == 300

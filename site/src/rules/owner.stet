@@ -83,7 +83,7 @@ pub spec fn Owner.recalls_stare_at(self, place: Place) -> Bool {
 
 pub fn Owner.is_at_goal(self) -> Bool { @position == @goal().stand }
 
-pub fn Owner.has_searched(self, place: Place) -> Bool { @mind.lead(place).is_searched }
+pub fn Owner.has_searched(self, place: Place) -> Bool { @mind.lead(place).was_ever_searched }
 
 // Whether avoidance will keep her goal ahead of any stare at a decoy, when her next look ends.
 pub fn Owner.is_past_luring(self, decoys: [Place], tempo: Tempo) -> Bool {

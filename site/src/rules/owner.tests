@@ -62,7 +62,7 @@ fn drawn_to_armchair(pace: gaze.Pace) -> Owner {
 test "she remembers a stare or lingering through a trip, even once it has faded to nothing" {
   for (pace, reason) in [(gaze.Pace.frozen, Reason.staring), (:lingering, :lingering)] {
     var owner = drawn_to_armchair(pace)
-    expect run(edit owner, 200, eye_contact) == [] and owner.mind.lead(:armchair).staring == 0
+    expect run(edit owner, 200, eye_contact) == [] and owner.mind.lead(:armchair).looks == 0
     expect run(edit owner, 600, eye_contact) == [:search(:armchair, reason)]
   }
 }
@@ -72,7 +72,7 @@ test "one tick of frozen eyes on the way turns the lingering that she remembers 
   _ = run(edit owner, 199, eye_contact)
   expect owner.reason() == :lingering
   _ = run(edit owner, 1, Glimpse { sight: :place(:armchair), pace: :frozen })
-  expect owner.mind.lead(:armchair).staring == 5 and owner.reason() == :staring
+  expect owner.mind.lead(:armchair).looks == 5 and owner.reason() == :staring
   expect run(edit owner, 600, eye_contact) == [:search(:armchair, :staring)]
 }
 

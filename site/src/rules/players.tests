@@ -33,18 +33,18 @@ fn wants_to_hold(style: Style, evening: Evening) -> Bool {
   }
 }
 
-// It lures her off anything that would harm the dog, lets her see a brief look at the evidence now
+// It lures her off anything that would harm the dog, lets her see a brief look at the plate now
 // and then, and otherwise meets her eye.
 fn is_worth_holding(sight: Sight, evening: Evening) -> Bool {
   owner = evening.owner
-  evidence = evening.stash.evidence
+  plate_place = evening.stash.last_plate_place
   if is_harmful(owner.goal(), evening) {
     return sight is :place(place) and not is_harmful(place, evening)
   }
 
-  if owner.mind.lead(evidence).ticks_ignored > 400 {
-    is_leaving = evening.gaze.is_going_right == (evening.gaze.position > evidence.middle)
-    return sight == :place(evidence) and is_leaving and owner.attention != :looking
+  if owner.mind.lead(plate_place).ticks_ignored > 400 {
+    is_leaving = evening.gaze.is_going_right == (evening.gaze.position > plate_place.middle)
+    return sight == :place(plate_place) and is_leaving and owner.attention != :looking
   }
 
   sight == :owner

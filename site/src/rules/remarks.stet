@@ -83,9 +83,8 @@ pub fn advice(evening: Evening) -> Text {
   }
 
   if would_incriminate(evening, owner.goal()) { return how_to_lure_her(evening) }
-  plate = evening.stash.evidence
-  if evening.hidden_at(plate) == :plate and owner.mind.lead(plate).avoiding() > 0 {
-    return "You're avoiding {plate.phrase}. Drift past it while she's watching."
+  if evening.plate_place() is some(place) and owner.mind.lead(place).avoiding() > 0 {
+    return "You're avoiding {place.phrase}. Drift past it while she's watching."
   }
 
   if owner.mind.doubt > most_doubt / 2 {

@@ -156,7 +156,7 @@ fn Witness.watch(edit self, evening: Evening, is_held: Bool) {
 
 fn Witness.forget_what_has_faded(edit self, mind: Mind) {
   for place in Place.all {
-    if mind.lead(place).staring == 0 { @stared_at.swap_remove(place) }
+    if mind.lead(place).looks == 0 { @stared_at.swap_remove(place) }
   }
 }
 

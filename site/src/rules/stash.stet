@@ -47,10 +47,11 @@ type MinorItem = Item where it != :plate
 
 const traces_of_dog: List<MinorItem> = [:paw_print, :collar]
 
-// A place hides one thing or nothing. `evidence` is where the plate is hidden, or last was.
-pub type Stash { items: [Item?; room.place_count], pub readonly evidence: Place }
-  claim every place in Place.all { @items[Int(place)] != :plate or place == @evidence }
-  claim @evidence is not :cat | :toddler
+// A place hides one thing or nothing. `last_plate_place` is where the plate was last put, even if
+// it has been taken since. Evening.plate_place says whether it's still there.
+pub type Stash { items: [Item?; room.place_count], pub readonly last_plate_place: Place }
+  claim every place in Place.all { @items[Int(place)] != :plate or place == @last_plate_place }
+  claim @last_plate_place is not :cat | :toddler
 
   // No thing is in two places.
   claim every i in 0..room.place_count {
@@ -58,7 +59,7 @@ pub type Stash { items: [Item?; room.place_count], pub readonly evidence: Place 
   }
 
 pub fn Stash.item_at(self, place: Place) -> Item? {
-  claim if result == :plate { place == @evidence }
+  claim if result == :plate { place == @last_plate_place }
 
   @items[Int(place)]
 }
@@ -70,7 +71,7 @@ pub spec fn Stash.has(self, item: Item) -> Bool {
 pub fn Stash.take_from(edit self, place: Place) -> Item? {
   claim result == old @item_at(place) and @item_at(place) is none
   claim every other: Place { other == place or @item_at(other) == old @item_at(other) }
-  claim @evidence == old @evidence
+  claim @last_plate_place == old @last_plate_place
 
   @items[Int(place)].take()
 }
@@ -80,32 +81,32 @@ pub fn Stash.put(edit self, place: Place, item: Item) {
   proved require place is not :cat | :toddler and not @has(item)
   claim @item_at(place) == item
   claim every other: Place { other == place or @item_at(other) == old @item_at(other) }
-  claim @evidence == if item == :plate { place } else { old @evidence }
+  claim @last_plate_place == if item == :plate { place } else { old @last_plate_place }
 
   @items[Int(place)] = item
-  if item == :plate { @evidence = place }
+  if item == :plate { @last_plate_place = place }
 }
 
 // Hides the plate in a piece of furniture, and fills the rest with traces and red herrings.
 pub fn Stash.deal(edit rng: Rng, traces: Size) -> Stash {
-  claim result.item_at(result.evidence) == :plate
+  claim result.item_at(result.last_plate_place) == :plate
   claim every place: Place { result.item_at(place) is not none }
   claim not result.has(:hairball) and not result.has(:bib)
   claim result.item_at(:cat) == :whiskers and result.item_at(:toddler) == :hands
 
-  evidence = room.furniture[rng.below(room.furniture.size)]
+  plate_place = room.furniture[rng.below(room.furniture.size)]
   var spare = draw_spares(edit rng, traces)
   var items: [Item?; room.place_count] = [none; room.place_count]
   for i, place in Place.all {
     items[i] = match place {
-      _ if place == evidence => :plate
+      _ if place == plate_place => :plate
       :cat => :whiskers
       :toddler => :hands
       else => spare.pop() else panic("there's an item for each piece of furniture")
     }
   }
 
-  Stash { items, evidence }
+  Stash { items, last_plate_place: plate_place }
 }
 
 // What goes in the furniture that doesn't hide the plate.
@@ -130,5 +131,8 @@ spec fn has_no_repeats(items: [MinorItem]) -> Bool {
 }
 
 pub spec fn example_stash() -> Stash {
-  Stash { items: [:plate, :fur, :hands, :spoon, :ribbon, :whiskers, :sock], evidence: :curtains }
+  Stash {
+    items: [:plate, :fur, :hands, :spoon, :ribbon, :whiskers, :sock],
+    last_plate_place: :curtains,
+  }
 }
