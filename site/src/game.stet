@@ -3,8 +3,9 @@ import router
 import ./records
 import ./rules/cues { Cue, cues_for }
 import ./rules/diary { Diary }
-import ./rules/evening { Evening, after_step }
+import ./rules/evening { Evening }
 import ./rules/night { Night }
+import ./rules/what_if { evening_after_step }
 import ./sound
 
 const tick_ms = 10.0
@@ -84,7 +85,7 @@ pub fn release(presser: Presser) {
 
 fn step_evening() {
   // On every cake, the rules are told that the button is held just when something is pressing it.
-  claim @evening == after_step(old @evening, old @pressers.size > 0)
+  claim @evening == evening_after_step(old @evening, old @pressers.size > 0)
 
   _ = @evening.step(@is_held)
 }
@@ -94,7 +95,7 @@ fn tick() {
 
   // Her warning is played just when she starts to turn, and no other sound of the tick is left out.
   spec was_busy = old @evening.owner.attention == :busy
-  spec next = after_step(old @evening, old @pressers.size > 0)
+  spec next = evening_after_step(old @evening, old @pressers.size > 0)
   claim (sound.play(:turning) called)
     == (was_busy and next.owner.attention == :turning and not next.is_over())
   claim after cues_for returned due {

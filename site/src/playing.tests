@@ -9,7 +9,12 @@ pub const first_cake = "Sponge cake, 0 of 3 stars"
 pub const hold_button = "Hold to freeze your eyes"
 
 // Opens a known room, and begins the evening.
-pub fn begin(room: Int = 1, night: Night = :sponge, has_sound: Bool = false, frame_rate: Int = 10) -> BrowserTab {
+pub fn begin(
+  room: Int = 1,
+  night: Night = :sponge,
+  has_sound: Bool = false,
+  frame_rate: Int = 10,
+) -> BrowserTab {
   tab = open_tab("/?room={room}")
   tab.set_frame_rate(frame_rate)
 

@@ -178,16 +178,3 @@ pub fn Errand.step(edit self, edit stash: Stash, walk: Speed) {
     :returning => self = :done
   }
 }
-
-// These two let a claim speak of a step without taking it.
-pub fn errand_after_wink(take errand: Errand, place: Place, night: Night, stash: Stash) -> Errand {
-  errand.wink_at(place, night, stash)
-  errand
-}
-
-pub fn errand_after_step(take errand: Errand, take stash: Stash, walk: Speed) -> (Errand, Stash) {
-  proved require errand.fits(stash)
-
-  errand.step(edit stash, walk)
-  (errand, stash)
-}

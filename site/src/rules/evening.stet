@@ -1,14 +1,18 @@
 // One whole game, which joins the dog's eyes, the owner and her notebook, a tick at a time.
 import random { Rng }
-import ./errand { Errand, errand_after_step, errand_after_wink }
-import ./gaze { Gaze, Glimpse, Speed }
+import ./errand { Errand }
+import ./gaze { Gaze, Glimpse }
 import ./mind { Hunch, Mind }
 import ./night { Night }
-import ./notebook { Clue, Note, has_plate, stars_for, times_found }
-import ./owner { Finding, Owner, owner_after_step }
+import ./notebook { Clue, Note, has_plate, is_plate_found, stars_for, times_found }
+import ./owner { Finding, Owner }
 import ./room { Place, Position, Sight }
 import ./stash { Item, Stash, example_stash }
-import ./wink { Press, press_after_step }
+import ./what_if {
+  errand_after_step, errand_after_wink_at, evening_after_step, gaze_after_step, owner_after_step,
+  press_after_step,
+}
+import ./wink { Press }
 
 pub type Evening {
   pub readonly night: Night,
@@ -130,7 +134,7 @@ pub fn Evening.plate_position(self) -> Position {
   @errand.carried_plate() else @stash.last_plate_place.middle
 }
 
-pub fn Evening.is_caught(self) -> Bool { @notes.any(note => note.clue.is_plate()) }
+pub fn Evening.is_caught(self) -> Bool { is_plate_found(@notes) }
 
 pub fn Evening.is_over(self) -> Bool {
   // Nothing ends an evening but the plate and bedtime, and each of them does.
@@ -213,7 +217,7 @@ pub fn Evening.step(edit self, is_held: Bool) -> Finding? {
 
   claim @errand == match old @glimpse().sight {
     :place(place) if old @press is :brief(_) and not is_held and not @is_over() =>
-      errand_after_wink(moved.0, place, @night, @stash)
+      errand_after_wink_at(moved.0, place, @night, @stash)
     else => moved.0
   }
 
@@ -244,7 +248,7 @@ pub fn Evening.let_go_between_ticks(edit self) {
   claim self == Evening { ..old self, errand: @errand, last_wink: @last_wink }
   claim @errand == match @glimpse().sight {
     :place(place) if @press == :up and @owner.attention != :looking and not @is_over() =>
-      errand_after_wink(old @errand, place, @night, @stash)
+      errand_after_wink_at(old @errand, place, @night, @stash)
     else => old @errand
   }
 
@@ -268,8 +272,8 @@ fn collect_clue(finding: Finding?, edit stash: Stash, errand: Errand) -> Clue? {
 // In a tick when she isn't looking, the button changes nothing that she thinks, does or writes.
 pub proof fn button_is_unseen_behind_her_back(evening: Evening) {
   require evening.owner.attention != :looking
-  claim after_step(evening, true).owner == after_step(evening, false).owner
-  claim after_step(evening, true).notes == after_step(evening, false).notes
+  claim evening_after_step(evening, true).owner == evening_after_step(evening, false).owner
+  claim evening_after_step(evening, true).notes == evening_after_step(evening, false).notes
 }
 
 // However the button is pressed, staring is her reason for a place, on her way there or in her
@@ -369,19 +373,6 @@ fn mind_drawn_blind(seed: Int, traces: Size) -> Mind {
   var rng = random.new(seed)
   _ = Stash.deal(edit rng, traces)
   Mind(first_hunches(edit rng))
-}
-
-fn gaze_after_step(take gaze: Gaze, is_held: Bool, speed: Speed, plate: Position) -> Gaze {
-  gaze.step(is_held, speed, plate)
-  gaze
-}
-
-pub fn after_step(take evening: Evening, is_held: Bool) -> Evening {
-  claim never panics
-  claim terminates
-
-  _ = evening.step(is_held)
-  evening
 }
 
 // A claim about the page's vars needs an example, to show that there's such a thing as an evening.

@@ -17,7 +17,11 @@ pub fn Clue.suspect(self) -> Suspect {
 
 pub fn Clue.is_from(self, place: Place) -> Bool { self is :found(_, at, _) and at == place }
 
-pub fn Clue.is_plate(self) -> Bool { self is :found(:plate, _, _) }
+pub fn is_plate_found(notes: [Note]) -> Bool {
+  claim result == has_plate(notes)
+
+  notes.any(note => note.clue is :found(:plate, _, _))
+}
 
 // The claims go by these two, which share nothing with the code that they check.
 pub spec fn points_to(clue: Clue) -> Suspect {
@@ -65,7 +69,7 @@ pub fn accuse(notes: [Note]) -> Accusation {
   dog = count_against(notes, :dog)
   cat = count_against(notes, :cat)
   toddler = count_against(notes, :toddler)
-  if notes.any(note => note.clue.is_plate()) or dog >= max(cat, toddler) { return :dog }
+  if is_plate_found(notes) or dog >= max(cat, toddler) { return :dog }
   if cat == toddler { return :cat_and_toddler }
   if cat > toddler { :cat } else { :toddler }
 }
@@ -80,7 +84,7 @@ pub fn stars_for(notes: [Note]) -> Stars {
   claim (result == 3)
     == (accuse(notes) != :nobody and every note in notes { points_to(note.clue) != :dog })
 
-  if notes.any(note => note.clue.is_plate()) { return 0 }
+  if is_plate_found(notes) { return 0 }
   match accuse(notes) {
     :dog => 1
     :nobody => 2

@@ -3,6 +3,7 @@ import ./gaze { Glimpse }
 import ./mind { Mind, Reason }
 import ./night { Tempo, Ticks }
 import ./room { Place, Position, distance }
+import ./what_if { mind_after_rule_out, mind_after_watch, owner_after_step }
 
 pub const search_ticks = 300
 
@@ -131,14 +132,14 @@ pub fn Owner.step(edit self, glimpse: Glimpse, tempo: Tempo) -> Finding? {
 
   // While she's looking, she takes in just what she's shown.
   claim if old @attention == :looking {
-    (@mind, result == some(:shiftiness)) == after_watching(old @mind, glimpse)
+    (@mind, result == some(:shiftiness)) == mind_after_watch(old @mind, glimpse)
   }
 
   claim if result == some(:shiftiness) { old @attention == :looking and glimpse.sight != :owner }
 
   // At any other time, all that changes her mind is the end of a search, and only about that place.
   claim if old @attention != :looking and result is none { @mind == old @mind }
-  claim if result is some(:search(place, _)) { @mind == after_ruling_out(old @mind, place) }
+  claim if result is some(:search(place, _)) { @mind == mind_after_rule_out(old @mind, place) }
 
   // She gives the full warning before each look, and then looks for the full time.
   claim if old @ticks_left > 1 {
@@ -233,20 +234,4 @@ pub fn watches_during_every_search(edit owner: Owner, glimpses: [Glimpse], tempo
   }
 
   true
-}
-
-// These three let a claim speak of a step without taking it.
-fn after_watching(take mind: Mind, glimpse: Glimpse) -> (Mind, Bool) {
-  is_shifty = mind.watch(glimpse)
-  (mind, is_shifty)
-}
-
-fn after_ruling_out(take mind: Mind, place: Place) -> Mind {
-  mind.rule_out(place)
-  mind
-}
-
-pub fn owner_after_step(take owner: Owner, glimpse: Glimpse, tempo: Tempo) -> (Owner, Finding?) {
-  finding = owner.step(glimpse, tempo)
-  (owner, finding)
 }

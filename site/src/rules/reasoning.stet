@@ -1,6 +1,6 @@
 // Her explanation at the end. It's made from her notes alone, so it can't mention what she missed.
 import ./night { clock_time }
-import ./notebook { Accusation, Clue, Note, accuse, count_against, has_plate }
+import ./notebook { Accusation, Clue, Note, accuse, count_against, has_plate, is_plate_found }
 import ./stash { Suspect }
 
 // One note, as the player reads it.
@@ -65,7 +65,7 @@ pub fn summing_up(notes: [Note]) -> Text {
       and result.contains(" {count_against(notes, :dog)} against Biscuit")
   }
 
-  if notes.any(note => note.clue.is_plate()) {
+  if is_plate_found(notes) {
     return "The plate settles it. Nobody else licks a plate like that."
   }
 
@@ -120,7 +120,7 @@ pub proof fn lineup_has_the_most_clues(notes: [Note]) {
 
 pub fn aftermath(notes: [Note]) -> Str {
   match accuse(notes) {
-    :dog if notes.any(note => note.clue.is_plate()) => "You sleep in the kitchen. It was worth it."
+    :dog if is_plate_found(notes) => "You sleep in the kitchen. It was worth it."
     :dog => "She never found the plate, but she didn't need to. No treats for a week."
     :cat => "You get a treat for being so good. The cat will remember this."
     :toddler => "The toddler gets a bath. You get to lick the high chair."

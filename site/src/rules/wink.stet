@@ -23,11 +23,6 @@ pub fn Press.step(edit self, is_held: Bool, is_watched: Bool) -> Bool {
   is_wink
 }
 
-pub fn press_after_step(take press: Press, is_held: Bool, is_watched: Bool) -> Press {
-  _ = press.step(is_held, is_watched)
-  press
-}
-
 // Takes a press, as whether she watched each of its ticks, and says whether it's a wink.
 pub fn is_a_wink(watched: [Bool]) -> Bool {
   claim result == (1 <= watched.size <= 25 and not watched.has(true))
