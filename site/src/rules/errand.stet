@@ -31,6 +31,13 @@ pub fn Errand.is_ready_at(self, place: Place) -> Bool {
 }
 
 pub fn Errand.is_away_from(self, place: Place) -> Bool {
+  // The claims about a search go by this function, so its own claim names each helper's place.
+  claim result == match self {
+    :away(Outing { helper: :cat, .. }) => place == :cat
+    :away(Outing { helper: :toddler, .. }) => place == :toddler
+    else => false
+  }
+
   self is :away(outing) and outing.helper.home == place
 }
 
@@ -116,7 +123,13 @@ pub fn Errand.step(edit self, edit stash: Stash, walk: Speed) {
 
   // A helper goes straight to its next stop without pausing, and its errand ends only at home.
   claim if old self is :away(before) {
-    goal = before.next_stop(old stash).middle
+    goal = match (before.helper, before.leg) {
+      (_, :fetching) => old stash.last_plate_place.middle
+      (_, :delivering) => before.target.middle
+      (:cat, :returning) => Place.cat.middle
+      (:toddler, :returning) => Place.toddler.middle
+    }
+
     speed = match before.helper {
       :cat => walk
       :toddler => walk / 2
