@@ -1,7 +1,8 @@
 // Who Ate the Cake: a one-button game about a guilty dog's wandering eyes.
 import notices { Notices }
-import ./board { Board, hear_key }
+import ./board { Board }
 import ./game
+import ./keys
 import ./records
 import ./report { Report }
 import ./rules/evening { Evening }
@@ -19,27 +20,13 @@ claim before records.record(evening) { evening == game.evening and evening.is_ov
 claim never uses Storage.set except [records.record, sound.toggle]
 
 view Page() {
-  <main class="dark" on.keydown={key_down(event)} on.keyup={key_up(event)}>
+  <main class="dark" on.keydown={keys.down(event)} on.keyup={keys.up(event)}>
     match game.phase {
       :title => <Title/>
       :report => <Report evening={game.evening} diary={game.diary}/>
       else => <Board/>
     }
     // Left to itself, Stet puts a notice outside <main>, where its button would take Space.
-    if game.owns_space { <Notices status class="notices light"/> }
+    if keys.game_owns_space { <Notices status class="notices light"/> }
   </main>
-}
-
-fn key_down(event: KeyEvent) {
-  hear_key(event)
-  if event.key == " " and game.owns_space { event.prevent_default() }
-  if event.key == "Escape" and game.phase == :playing and not event.repeat {
-    game.pause()
-    event.prevent_default()
-  }
-}
-
-fn key_up(event: KeyEvent) {
-  if event.key == " " and game.owns_space { event.prevent_default() }
-  game.release(:key(event.key))
 }

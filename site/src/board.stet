@@ -2,6 +2,7 @@
 import icons { Icon }
 import widgets/dialog
 import ./game
+import ./keys
 import ./rules/errand { Helper, will_help }
 import ./rules/night { clock_time }
 import ./rules/remarks
@@ -67,7 +68,7 @@ view HoldButton() {
     aria-pressed={game.is_held}
     autofocus={game.phase == :playing}
     disabled={game.phase != :playing}
-    on.keydown.enter={game.press(:key("Enter"))}
+    on.keydown.enter={keys.enter_down_on_hold_button()}
   >
     <b>
       if game.is_held { "Staring" } else { "Hold to stare" }
@@ -106,16 +107,9 @@ view Briefing() {
   </section>
 }
 
-pub fn hear_key(event: KeyEvent) {
-  if event.key == " " { game.press(:key(" ")) }
-
-  // A key that's still down when the game stops mustn't press whichever button comes up.
-  if event.repeat and event.key is " " | "Enter" | "Escape" { event.prevent_default() }
-}
-
 view Paused() {
-  // A keydown never leaves a dialog, so the page's own handler doesn't hear it.
-  <dialog.Dialog aria-label="Paused" on.close={game.play()} on.keydown={hear_key(event)}>
+  // A keydown never leaves a dialog, so this passes it on as the page does.
+  <dialog.Dialog aria-label="Paused" on.close={game.play()} on.keydown={keys.down(event)}>
     <h2>"Paused"</h2>
     <p>"Nobody move."</p>
     <footer class="row">

@@ -26,10 +26,6 @@ var pressers = Set<Presser>()
 
 pub live is_held = @pressers.size > 0
 
-// Whether Space is kept from the page's buttons. Nobody can stop tapping at the very moment that a
-// game ends, so this lasts until her report.
-pub live owns_space = @phase is :playing | :over
-
 // Only the board hears a pointer let go, so one that outlasted it would press the button for good.
 tested claim @phase is :briefing | :playing | :paused
   or @pressers.all(presser => presser is :key(_))
@@ -80,6 +76,9 @@ pub fn release(presser: Presser) {
 
   was_held = @is_held
   @pressers.swap_remove(presser)
+
+  // A tap can be over between two frames, so the rules are told whenever a press ends. They take it
+  // for a wink here only if no tick saw it. Any longer press is judged by the next tick.
   if was_held and not @is_held and @phase == :playing { @evening.let_go_between_ticks() }
 }
 
