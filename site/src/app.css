@@ -1,5 +1,14 @@
 /* These lie at the foot of the window, as Stet's own notices do on the other screens. */
-.notices { position: fixed; z-index: 4; inset: auto 1rem 1rem; display: grid; justify-content: center; gap: 0.5rem; background: none; pointer-events: none; }
+.notices {
+  position: fixed;
+  z-index: 4;
+  inset: auto 1rem 1rem;
+  display: grid;
+  justify-content: center;
+  gap: 0.5rem;
+  background: none;
+  pointer-events: none;
+}
 .notices > :global(div) {
   display: flex;
   align-items: center;
@@ -9,6 +18,6 @@
   border-radius: var(--radius);
   background: var(--paper);
   color: var(--ink);
-  box-shadow: 0 10px 24px #0007;
+  box-shadow: var(--card-shadow);
   pointer-events: auto;
 }

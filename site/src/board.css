@@ -9,7 +9,13 @@
 
 .waiting :global(.figure *), .waiting :global(.helper *) { animation-play-state: paused; }
 
-header { display: flex; align-items: center; gap: 0.5rem; min-height: 2.75rem; margin-bottom: 0.4rem; }
+header {
+  display: flex;
+  align-items: center;
+  gap: 0.5rem;
+  min-height: 2.75rem;
+  margin-bottom: 0.4rem;
+}
 h1 { margin: 0 auto 0 0; font-size: 1.4rem; }
 
 .clock { display: flex; align-items: center; gap: 0.7rem; white-space: nowrap; }
@@ -47,10 +53,20 @@ h1 { margin: 0 auto 0 0; font-size: 1.4rem; }
 }
 .hold b { font: 700 1.45rem var(--font-heading); }
 .hold small { color: inherit; }
-.hold[aria-pressed="true"] { background: var(--stare); translate: 0 5px; box-shadow: 0 1px 0 #b98a12; }
+.hold[aria-pressed="true"] {
+  background: var(--stare);
+  translate: 0 5px;
+  box-shadow: 0 1px 0 #b98a12;
+}
 .hold:disabled { visibility: hidden; }
 
-.under { display: flex; align-items: center; justify-content: space-between; gap: 1rem; min-height: 2.6rem; }
+.under {
+  display: flex;
+  align-items: center;
+  justify-content: space-between;
+  gap: 1rem;
+  min-height: 2.6rem;
+}
 .advice { margin: 0; font: italic 1.05rem / 1.15 var(--font-heading); }
 
 .briefing {
@@ -66,14 +82,30 @@ h1 { margin: 0 auto 0 0; font-size: 1.4rem; }
   border-radius: 1rem;
   background: var(--paper);
   color: var(--ink);
-  box-shadow: 0 10px 24px #0007;
+  box-shadow: var(--card-shadow);
 }
 .briefing p { margin: 0; font-size: 1.05rem; }
 .briefing div { display: grid; grid-template-columns: 1fr auto; gap: 0.5rem; }
 .briefing .ghost { color: var(--ink); background: #ecdcbd; }
 .briefing b { color: #b3261e; }
-.briefing.long { inset: auto 0.75rem 3.1rem; width: auto; grid-template-columns: 1fr minmax(0, 2fr); gap: 0.4rem 1.2rem; padding-block: 0.7rem; }
-.errands { grid-area: 1 / 2 / 3; display: grid; gap: 0.25rem; align-content: center; margin: 0; padding: 0; font-size: 0.92rem; line-height: 1.25; list-style: none; }
+.briefing.long {
+  inset: auto 0.75rem 3.1rem;
+  width: auto;
+  grid-template-columns: 1fr minmax(0, 2fr);
+  gap: 0.4rem 1.2rem;
+  padding-block: 0.7rem;
+}
+.errands {
+  grid-area: 1 / 2 / 3;
+  display: grid;
+  gap: 0.25rem;
+  align-content: center;
+  margin: 0;
+  padding: 0;
+  font-size: 0.92rem;
+  line-height: 1.25;
+  list-style: none;
+}
 .errands li { margin: 0; }
 
 /* A small, wide window has the full layout, with smaller lettering to leave the heading its room. */
@@ -88,17 +120,38 @@ h1 { margin: 0 auto 0 0; font-size: 1.4rem; }
 /* In an upright window nothing covers the room, and the button fills the space under the thumb.
    All but the room needs 25.5rem of the height, so a short window has a narrower board. */
 @media (max-width: 46rem) and (max-aspect-ratio: 19 / 20) {
-  .board { display: flex; flex-direction: column; width: min(100%, max(20rem, (100dvh - 25.5rem) * 2.125)); height: 100dvh; min-height: 34rem; max-height: 60rem; padding: 0.4rem; }
+  .board {
+    display: flex;
+    flex-direction: column;
+    width: min(100%, max(20rem, (100dvh - 25.5rem) * 2.125));
+    height: 100dvh;
+    min-height: 34rem;
+    max-height: 60rem;
+    padding: 0.4rem;
+  }
   header { flex-wrap: wrap; gap: 0 0.2rem; padding-inline: 0.2rem; }
   h1 { font-size: 1.15rem; }
   .clock { order: 1; width: 100%; }
   .clock progress { flex: 1; }
 
-  .table { flex: 1; grid-template: "top" auto "stage" auto "case" auto "hold" 1fr / minmax(0, 1fr); }
+  .table {
+    flex: 1;
+    grid-template: "top" auto "stage" auto "case" auto "hold" 1fr / minmax(0, 1fr);
+  }
   .hold { grid-area: hold; width: 100%; height: auto; place-self: stretch; margin: 0 0 0.5rem; }
-  .under { flex-direction: column; justify-content: center; gap: 0.3rem; min-height: 4.2rem; text-align: center; }
+  .under {
+    flex-direction: column;
+    justify-content: center;
+    gap: 0.3rem;
+    min-height: 4.2rem;
+    text-align: center;
+  }
   .briefing { inset: auto 0.4rem 5rem; width: auto; }
-  .briefing.long { inset: auto 0.4rem 0.4rem; grid-template-columns: minmax(0, 1fr); padding-inline: 0.7rem; }
+  .briefing.long {
+    inset: auto 0.4rem 0.4rem;
+    grid-template-columns: minmax(0, 1fr);
+    padding-inline: 0.7rem;
+  }
   .briefing.long p { font-size: 0.95rem; line-height: 1.25; }
   .errands { grid-area: auto; font-size: 0.82rem; }
 }
@@ -119,7 +172,12 @@ h1 { margin: 0 auto 0 0; font-size: 1.4rem; }
   .advice { font-size: 0.85rem; }
   .briefing { right: 0.6rem; bottom: 2rem; width: 45%; gap: 0.3rem; padding: 0.5rem; }
   .briefing p { font-size: 0.85rem; }
-  .briefing.long { inset: auto min(0px, (100% - min(46rem, 96vw)) / 2) 0.2rem; grid-template-columns: 13rem minmax(0, 1fr); gap: 0.2rem 0.6rem; padding-block: 0.4rem; }
+  .briefing.long {
+    inset: auto min(0px, (100% - min(46rem, 96vw)) / 2) 0.2rem;
+    grid-template-columns: 13rem minmax(0, 1fr);
+    gap: 0.2rem 0.6rem;
+    padding-block: 0.4rem;
+  }
   .errands { gap: 0.1rem; font-size: 0.75rem; line-height: 1.15; }
 }
 

@@ -20,8 +20,21 @@ p, li { margin: 0; }
   font: 1.05rem / 1.3 var(--font-heading);
 }
 
-h1 { margin: 0; padding-bottom: 0.7rem; border-bottom: 2px solid #d9c4a0; font-size: 2rem; outline: none; }
-h1 small { display: block; color: #76605a; font-size: 1rem; font-style: italic; font-weight: 400; letter-spacing: 0; }
+h1 {
+  margin: 0;
+  padding-bottom: 0.7rem;
+  border-bottom: 2px solid #d9c4a0;
+  font-size: 2rem;
+  outline: none;
+}
+h1 small {
+  display: block;
+  color: #76605a;
+  font-size: 1rem;
+  font-style: italic;
+  font-weight: 400;
+  letter-spacing: 0;
+}
 
 .notebook li {
   --portrait: 2.3rem;

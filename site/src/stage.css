@@ -1,4 +1,10 @@
-.stage { grid-area: stage; position: relative; container-type: inline-size; overflow: hidden; border-radius: 0.9rem; }
+.stage {
+  grid-area: stage;
+  position: relative;
+  container-type: inline-size;
+  overflow: hidden;
+  border-radius: 0.9rem;
+}
 
 /* The room's edges glow amber while she turns, and red while she watches. */
 .stage::after {

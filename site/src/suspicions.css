@@ -1,6 +1,11 @@
 ol, ul { margin: 0; padding: 0; list-style: none; }
 
-.places { grid-area: top; display: grid; grid-template-columns: repeat(7, minmax(0, 1fr)); margin-bottom: 0.5rem; }
+.places {
+  grid-area: top;
+  display: grid;
+  grid-template-columns: repeat(7, minmax(0, 1fr));
+  margin-bottom: 0.5rem;
+}
 
 .places li {
   --portrait: 2.3rem;
@@ -22,17 +27,23 @@ ol, ul { margin: 0; padding: 0; list-style: none; }
 .places small { grid-area: hides; color: var(--safe); font-size: 0.78rem; }
 .places .bar { grid-area: bar; margin-top: 0.3rem; }
 
-.places .trace small { color: #ffa79f; font-weight: 700; }
-.places .plate { background: #6e2230; }
+.places .trace small { color: var(--guilty-words); font-weight: 700; }
+.places .plate { background: var(--plate-ground); }
 .places .plate small { color: #ffe1dd; }
 .places .emptied small { color: var(--soft); }
 .places .bare > :global(svg) { opacity: 0.35; filter: grayscale(1); }
-.places :is(.ready, .away) small { justify-self: start; padding: 0 0.4em; border-radius: 1em; color: var(--ink); font-weight: 700; }
+.places :is(.ready, .away) small {
+  justify-self: start;
+  padding: 0 0.4em;
+  border-radius: 1em;
+  color: var(--ink);
+  font-weight: 700;
+}
 .places .ready small { background: var(--safe); }
-.places .away small { background: #9fd8ff; }
+.places .away small { background: var(--on-the-move); }
 .places .in-sight { border-color: var(--stare); }
 
-/* Her magnifying glass hangs from the card of the place that she's after, and fills as she searches. */
+/* Her magnifying glass hangs from the card of her goal, and fills as she searches. */
 .lens {
   --to-do: #b9a98f;
   position: absolute;
@@ -45,7 +56,9 @@ ol, ul { margin: 0; padding: 0; list-style: none; }
   width: 2.3rem;
   height: 2.3rem;
   border-radius: 50%;
-  background: radial-gradient(var(--paper) 48%, transparent 51%), conic-gradient(var(--alarm) var(--done), var(--to-do) 0);
+  background:
+    radial-gradient(var(--paper) 48%, transparent 51%),
+    conic-gradient(var(--alarm) var(--done), var(--to-do) 0);
   color: var(--ink);
   box-shadow: 0 2px 6px #0008;
   animation: pop 0.25s;
@@ -58,8 +71,21 @@ ol, ul { margin: 0; padding: 0; list-style: none; }
 .avoiding { background: repeating-linear-gradient(-55deg, var(--avoid) 0 4px, #7e57e8 4px 7px); }
 .doubt { background: var(--alarm); }
 
-.legend { display: flex; gap: 0.9rem; margin: 0; color: var(--soft); font-size: 0.8rem; white-space: nowrap; }
-.legend i { display: inline-block; width: 1rem; height: 0.6rem; margin-right: 0.35rem; border-radius: 1rem; }
+.legend {
+  display: flex;
+  gap: 0.9rem;
+  margin: 0;
+  color: var(--soft);
+  font-size: 0.8rem;
+  white-space: nowrap;
+}
+.legend i {
+  display: inline-block;
+  width: 1rem;
+  height: 0.6rem;
+  margin-right: 0.35rem;
+  border-radius: 1rem;
+}
 
 .case {
   grid-area: stage;
@@ -72,7 +98,7 @@ ol, ul { margin: 0; padding: 0; list-style: none; }
   margin: 1rem;
   padding: 0.55rem 0.8rem 0.4rem;
   border-radius: 1rem;
-  background: #221a2be6;
+  background: #221a2be6; /* It's --night, with a little of the room showing through. */
 }
 .case b { color: var(--soft); font-size: 0.8rem; line-height: 1.2; }
 .case .bar { margin-bottom: 0.25rem; background: #4a3c59; }
@@ -90,11 +116,34 @@ ol, ul { margin: 0; padding: 0; list-style: none; }
 
 /* A narrow card has no room for words about its clue, so its picture has to say it. */
 @container board (max-width: 54rem) {
-  .places li { --portrait: 1.7rem; grid-template: "picture" "name" "bar" / minmax(0, 1fr); justify-items: center; margin: 0 1px; padding: 0.2rem 0.15rem 0.5rem; }
+  .places li {
+    --portrait: 1.7rem;
+    grid-template: "picture" "name" "bar" / minmax(0, 1fr);
+    justify-items: center;
+    margin: 0 1px;
+    padding: 0.2rem 0.15rem 0.5rem;
+  }
   .places b { font-size: clamp(0.66rem, 1.7cqw, 0.9rem); font-weight: 600; }
-  .places small { position: absolute; width: 1px; height: 1px; overflow: hidden; clip-path: inset(50%); }
+  .places small {
+    position: absolute;
+    width: 1px;
+    height: 1px;
+    overflow: hidden;
+    clip-path: inset(50%);
+  }
   /* A helper's face says who it is, so "Ready" or "Away" can cover its name. */
-  .places :is(.ready, .away) small { position: static; grid-area: name; place-self: stretch; width: auto; height: auto; padding: 0; overflow: visible; clip-path: none; font-size: clamp(0.66rem, 1.7cqw, 0.9rem); text-align: center; }
+  .places :is(.ready, .away) small {
+    position: static;
+    grid-area: name;
+    place-self: stretch;
+    width: auto;
+    height: auto;
+    padding: 0;
+    overflow: visible;
+    clip-path: none;
+    font-size: clamp(0.66rem, 1.7cqw, 0.9rem);
+    text-align: center;
+  }
   .places :is(.ready, .away) b { opacity: 0; }
   .places .bar { justify-self: stretch; margin-top: 0.15rem; }
   .places .trace { background: #5a2a3c; }
@@ -114,7 +163,13 @@ ol, ul { margin: 0; padding: 0; list-style: none; }
 
 @media (max-width: 46rem) and (max-aspect-ratio: 19 / 20) {
   .places { margin-bottom: 1.2rem; }
-  .case { --portrait: 2rem; grid-area: case; width: 100%; margin: 0.5rem 0; background: var(--panel); }
+  .case {
+    --portrait: 2rem;
+    grid-area: case;
+    width: 100%;
+    margin: 0.5rem 0;
+    background: var(--panel);
+  }
   .tally { justify-content: space-around; }
   .legend { gap: 0.5rem; font-size: min(0.8rem, 3.6vw); }
   .legend i { width: 0.6rem; margin-right: 0.25rem; }

@@ -15,7 +15,16 @@ h1 { margin: 0; font-size: clamp(2.3rem, 5vw, 4rem); line-height: 1; outline: no
 h2 { margin: 1.3rem 0 0.6rem; font: 700 1.25rem var(--font-heading); }
 .lede { margin: 0.6rem 0 1.2rem; color: #f7a6c1; font: italic 1.35rem / 1.25 var(--font-heading); }
 
-.rules { display: grid; gap: 0.65rem; margin: 0; padding: 0; color: var(--soft); font-size: 0.98rem; line-height: 1.35; list-style: none; }
+.rules {
+  display: grid;
+  gap: 0.65rem;
+  margin: 0;
+  padding: 0;
+  color: var(--soft);
+  font-size: 0.98rem;
+  line-height: 1.35;
+  list-style: none;
+}
 .rules li { display: flex; align-items: center; gap: 0.8rem; }
 .rules b { display: block; color: var(--paper); }
 .rules :global(svg) { flex: none; width: 1.5rem; height: 1.5rem; color: var(--stare); }
@@ -34,7 +43,7 @@ h2 { margin: 1.3rem 0 0.6rem; font: 700 1.25rem var(--font-heading); }
   color: var(--paper);
   transition: translate 0.15s, border-color 0.15s;
 }
-.cake:first-child { border-color: #e8688a; }
+.cake:first-child { border-color: var(--icing); }
 .cake:hover { border-color: var(--stare); translate: 0 -3px; }
 .cake > :global(svg) { width: 5rem; height: 4.3rem; }
 .cake small { color: var(--soft); }
@@ -52,6 +61,10 @@ h2 { margin: 1.3rem 0 0.6rem; font: 700 1.25rem var(--font-heading); }
 
 @media (forced-colors: active) {
   .rules :global(svg) { color: CanvasText; }
-  .cake > :global(svg) { forced-color-adjust: none; border-radius: 0.7rem; background: var(--panel); }
+  .cake > :global(svg) {
+    forced-color-adjust: none;
+    border-radius: 0.7rem;
+    background: var(--panel);
+  }
   .won :global(svg) { color: ButtonText; fill: ButtonText; }
 }
