@@ -1,8 +1,14 @@
 /* The board is as wide as it can be while all of it fits in the window. */
 .board {
+  /* The room's width over its height, which is 1190 by 560 in art/scene.stet. */
+  --room-shape: 2.125;
+  /* The height kept for all but the room: the heading, the cards, the advice and the gaps. */
+  --rest-of-board: 13.5rem;
+  --widest-that-fits: calc((100dvh - var(--rest-of-board)) * var(--room-shape));
   position: relative;
   container: board / inline-size;
-  width: min(100%, max(46rem, (100dvh - 13.5rem) * 2.125), 96rem);
+  /* This layout needs 46rem for its words, and stops growing at 96rem. */
+  width: min(100%, max(46rem, var(--widest-that-fits)), 96rem);
   margin: auto;
   padding: 0.5rem 0.75rem;
 }
@@ -108,22 +114,31 @@ h1 { margin: 0 auto 0 0; font-size: 1.4rem; }
 }
 .errands li { margin: 0; }
 
-/* A small, wide window has the full layout, with smaller lettering to leave the heading its room. */
+/* Three shapes of window change that layout, and no window has two of them. A window is narrow if
+   it has 46rem or less, short if it has 32rem or less, and upright if it's at most 19/20 as wide as
+   it's high. All of a shape's rules are here, even those for the parts that suspicions.stet and
+   stage.stet draw, so that its condition is written only once. */
+
+/* Small and wide: the full layout stays, with smaller lettering to leave the heading its room. */
 @media (max-width: 46rem) and (height > 32rem) and (aspect-ratio > 19 / 20) {
   h1 { font-size: 1.15rem; }
   .clock progress { width: 4rem; }
   .hold { margin: 0.6rem; }
   .hold b { font-size: 1.15rem; }
   .briefing.long { bottom: 3.6rem; }
+
+  .board :global(.legend) { flex-direction: column; gap: 0; margin-top: 0.3rem; line-height: 1.15; }
+  .board :global(.case b) { white-space: nowrap; }
 }
 
-/* In an upright window nothing covers the room, and the button fills the space under the thumb.
-   All but the room needs 25.5rem of the height, so a short window has a narrower board. */
+/* Narrow and upright: nothing covers the room, and the button fills the space under the thumb. */
 @media (max-width: 46rem) and (max-aspect-ratio: 19 / 20) {
   .board {
+    /* The counts and the button need height of their own now, so a low window narrows the board. */
+    --rest-of-board: 25.5rem;
     display: flex;
     flex-direction: column;
-    width: min(100%, max(20rem, (100dvh - 25.5rem) * 2.125));
+    width: min(100%, max(20rem, var(--widest-that-fits)));
     height: 100dvh;
     min-height: 34rem;
     max-height: 60rem;
@@ -154,11 +169,29 @@ h1 { margin: 0 auto 0 0; font-size: 1.4rem; }
   }
   .briefing.long p { font-size: 0.95rem; line-height: 1.25; }
   .errands { grid-area: auto; font-size: 0.82rem; }
+
+  .board :global(.places) { margin-bottom: 1.2rem; }
+  .board :global(.case) {
+    --portrait: 2rem;
+    grid-area: case;
+    width: 100%;
+    margin: 0.5rem 0;
+    background: var(--panel);
+  }
+  .board :global(.tally) { justify-content: space-around; }
+  .board :global(.legend) { gap: 0.5rem; font-size: min(0.8rem, 3.6vw); }
+  .board :global(.legend i) { width: 0.6rem; margin-right: 0.25rem; }
+  .board :global(.warning-light) { left: 0; translate: none; border-top-left-radius: 0; }
 }
 
-/* On a phone that's held sideways, the room takes all the height that it can. */
+/* Short and sideways, as a phone may be: the room takes all the height that it can. */
 @media (max-height: 32rem) and (orientation: landscape) {
-  .board { width: min(100%, (100dvh - 7.4rem) * 2.125); padding: 0.2rem; }
+  .board {
+    /* The heading and the advice shrink to a small line each, and the cards are lower. */
+    --rest-of-board: 7.4rem;
+    width: min(100%, var(--widest-that-fits));
+    padding: 0.2rem;
+  }
   header { min-height: 2rem; margin: 0; }
   /* These have room for one line each, so they may be wider than the room. */
   header, .under { margin-inline: min(0px, (100% - min(33rem, 96vw)) / 2); }
@@ -168,7 +201,6 @@ h1 { margin: 0 auto 0 0; font-size: 1.4rem; }
   .hold b { font-size: 1rem; }
   .hold small { display: none; }
   .under { min-height: 1.4rem; justify-content: center; }
-  .under :global(.legend) { display: none; }
   .advice { font-size: 0.85rem; }
   .briefing { right: 0.6rem; bottom: 2rem; width: 45%; gap: 0.3rem; padding: 0.5rem; }
   .briefing p { font-size: 0.85rem; }
@@ -179,6 +211,14 @@ h1 { margin: 0 auto 0 0; font-size: 1.4rem; }
     padding-block: 0.4rem;
   }
   .errands { gap: 0.1rem; font-size: 0.75rem; line-height: 1.15; }
+
+  .board :global(.places) { margin-bottom: 0.2rem; }
+  .board :global(.places li) { --portrait: 1.4rem; padding: 0 0.15rem 0.3rem; }
+  .board :global(.case) { --portrait: 1.2rem; gap: 0; margin: 0.4rem; padding: 0.2rem 0.5rem; }
+  .board :global(.case b) { font-size: 0.62rem; }
+  .board :global(.case b:last-of-type) { display: none; }
+  .board :global(.count) { font-size: 0.9rem; }
+  .board :global(.legend) { display: none; }
 }
 
 @media (forced-colors: active) {

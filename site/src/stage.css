@@ -78,10 +78,6 @@
   .warning-light { padding-inline: 0.5em; font-size: 0.68rem; }
 }
 
-@media (max-width: 46rem) and (max-aspect-ratio: 19 / 20) {
-  .warning-light { left: 0; translate: none; border-top-left-radius: 0; }
-}
-
 @media (forced-colors: active) {
   .stage::after, .warning-light { forced-color-adjust: none; }
 }

@@ -109,6 +109,7 @@ ol, ul { margin: 0; padding: 0; list-style: none; }
 
 @keyframes pop { from { scale: 1.8; } }
 
+/* The cards go by the board's width. What depends on the window's shape is in board.css. */
 @container board (max-width: 66rem) {
   .places li { --portrait: 1.6rem; column-gap: 0.2rem; padding-inline: 0.25rem; }
   .places small { font-size: 0.7rem; }
@@ -154,34 +155,6 @@ ol, ul { margin: 0; padding: 0; list-style: none; }
 
 @container board (max-width: 21rem) {
   .places b { letter-spacing: -0.05em; }
-}
-
-@media (max-width: 46rem) and (height > 32rem) and (aspect-ratio > 19 / 20) {
-  .legend { flex-direction: column; gap: 0; margin-top: 0.3rem; line-height: 1.15; }
-  .case b { white-space: nowrap; }
-}
-
-@media (max-width: 46rem) and (max-aspect-ratio: 19 / 20) {
-  .places { margin-bottom: 1.2rem; }
-  .case {
-    --portrait: 2rem;
-    grid-area: case;
-    width: 100%;
-    margin: 0.5rem 0;
-    background: var(--panel);
-  }
-  .tally { justify-content: space-around; }
-  .legend { gap: 0.5rem; font-size: min(0.8rem, 3.6vw); }
-  .legend i { width: 0.6rem; margin-right: 0.25rem; }
-}
-
-@media (max-height: 32rem) and (orientation: landscape) {
-  .places { margin-bottom: 0.2rem; }
-  .places li { --portrait: 1.4rem; padding: 0 0.15rem 0.3rem; }
-  .case { --portrait: 1.2rem; gap: 0; margin: 0.4rem; padding: 0.2rem 0.5rem; }
-  .case b { font-size: 0.62rem; }
-  .case b:last-of-type { display: none; }
-  .count { font-size: 0.9rem; }
 }
 
 /* Forced colors take away every background and shadow, so what's said by one is drawn again here,
