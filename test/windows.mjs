@@ -1,5 +1,6 @@
 #!/usr/bin/env node
-// The board's words are whole in any window that holds one of the smallest sizes.
+// The board's words are whole in any window that holds one of the smallest sizes. This looks at
+// each line of words, which a page test can't. site/src/layout.tests checks the boxes round them.
 import assert from "node:assert/strict";
 import { withChromium } from "./support/chromium.mjs";
 
@@ -21,6 +22,8 @@ function findFaults() {
   const overlap = (a, b) => a.left < b.right && b.left < a.right && a.top < b.bottom && b.top < a.bottom;
   const boxOf = (element) => element.getBoundingClientRect();
   const blockOf = (element) => (getComputedStyle(element).display === "inline" ? blockOf(element.parentElement) : element);
+
+  // A briefing may lie over the room and what's under it, whose words are then skipped, but no more.
   const briefing = document.querySelector(".briefing");
   if (briefing && overlap(boxOf(briefing), boxOf(document.querySelector(".places")))) {
     faults.push("the briefing covers the cards");
@@ -31,8 +34,6 @@ function findFaults() {
     const { data: words, parentElement: parent } = walker.currentNode;
     if (!/\w/.test(words) || !parent.checkVisibility({ visibilityProperty: true })) continue;
     if (boxOf(parent).width <= 1) continue; // It's only for a screen reader.
-
-    // A briefing may lie over the room and what's under it.
     if (briefing && parent.closest(".stage, .case, .under")) continue;
     let card = parent;
     while (getComputedStyle(card).backgroundColor === "rgba(0, 0, 0, 0)") card = card.parentElement;

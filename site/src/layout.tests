@@ -1,19 +1,34 @@
-import test_tabs { BrowserTab, css, open_tab, wait }
-import ./playing { Replay, first_cake, hold_button }
+// Where the parts of the board lie, going by their boxes. Each test is about one part, and tries
+// the same windows. Whether each line of words can be read is a matter for test/windows.mjs.
+import test_tabs { BoundingBox, BrowserTab, css, open_tab, wait }
+import ./playing { Replay, begin, first_cake }
+import ./rules/night { Night }
 import ./rules/players { tap }
 
-fn is_in_window(tab: BrowserTab, target: Str, width: Int, height: Int) -> Bool {
-  box = tab.bounding_box(target)
-  box.x >= 0.0
-    and box.y >= 0.0
-    and box.x + box.width <= F64(width)
-    and box.y + box.height <= F64(height)
+with test_tabs
+
+// board.css has a layout for each of these shapes.
+const upright: List<(Int, Int)> = [(320, 568), (360, 640), (390, 844)]
+const small_and_wide: List<(Int, Int)> = [(540, 520), (640, 600)]
+
+const roomy: List<(Int, Int)> = [
+  (740, 1000), (820, 1100), (1024, 560), (1280, 720), (1366, 650), (1920, 1000),
+]
+
+// The browser's bars can take much of a sideways phone's height, so these have a range of heights.
+const sideways: List<(Int, Int)> = [(740, 360), (844, 390)]
+  + [568, 740, 932].flat_map(width => [280, 310, 340, 370, 400, 430].map(height => (width, height)))
+
+const windows = upright + small_and_wide + roomy + sideways
+
+// Returns the window's box.
+fn resize(tab: BrowserTab, size: (Int, Int)) -> BoundingBox {
+  tab.resize(size.0, size.1)
+  BoundingBox { x: 0.0, y: 0.0, width: F64(size.0), height: F64(size.1) }
 }
 
-// Whether every match for `parts` lies wholly inside `whole`.
-fn are_inside(tab: BrowserTab, parts: Str, whole: Str) -> Bool {
-  outer = tab.bounding_box(css(whole))
-  not tab.overflows_horizontally(css(whole)) and tab.bounding_boxes(css(parts)).all(box => {
+fn are_inside(tab: BrowserTab, parts: [Str], outer: BoundingBox) -> Bool {
+  boxes(tab, parts).all(box => {
     outer.x <= box.x
       and outer.y <= box.y
       and box.x + box.width <= outer.x + outer.width
@@ -21,125 +36,101 @@ fn are_inside(tab: BrowserTab, parts: Str, whole: Str) -> Bool {
   })
 }
 
-fn are_apart(tab: BrowserTab, these: Str, those: Str) -> Bool {
-  others = tab.bounding_boxes(css(those))
-  tab.bounding_boxes(css(these)).all(box => not others.any(other => box.overlaps(other)))
+fn are_apart(tab: BrowserTab, these: [Str], those: [Str]) -> Bool {
+  others = boxes(tab, those)
+  boxes(tab, these).all(box => not others.any(other => box.overlaps(other)))
 }
 
-test "the whole board fits on phones and laptops, with nothing to scroll to" with test_tabs {
+// Each of these selectors has to match something.
+fn boxes(tab: BrowserTab, parts: [Str]) -> List<BoundingBox> {
+  parts.flat_map(part => {
+    found = tab.bounding_boxes(css(part))
+    expect not found.is_empty()
+    found
+  })
+}
+
+test "the title has nothing to scroll to at the sides" {
   set_time_limit(120s)
   tab = open_tab("/?room=1")
-  tab.resize(360, 640)
-  expect not tab.overflows_horizontally(css("html"))
-  tab.click(first_cake)
-  tab.click("Act natural")
-  for (width, height) in [(360, 640), (844, 390), (820, 1100), (1366, 650), (1920, 1000)] {
-    tab.resize(width, height)
-    for target in [css(".places"), css(".stage"), css(".case"), css(".advice"), hold_button] {
-      expect is_in_window(tab, target, width, height)
-    }
+  for size in windows {
+    _ = resize(tab, size)
+    expect not tab.overflows_horizontally(css("html"))
   }
 }
 
-test "on a phone that's held sideways, the heading and the advice stay clear of the room"
-    with test_tabs {
+test "the whole board fits, with the heading and the advice clear of the rest" {
   set_time_limit(120s)
-  tab = open_tab("/?room=1")
-  tab.click("Birthday cake, 0 of 3 stars")
-  tab.click("Act natural")
-  for width in [568, 740, 932] {
-    for height in 280..=430 by 30 {
-      tab.resize(width, height)
-      expect not tab.overflows_horizontally(css(".case"))
-      for words in [css("h1"), css(".advice")] {
-        expect is_in_window(tab, words, width, height)
-        expect not tab.bounding_box(words).overlaps(tab.bounding_box(css(".table")))
-      }
-    }
+
+  // The birthday cake has the longest heading.
+  night = each(Night.sponge, Night.birthday)
+  tab = begin(night: night)
+  if night == :sponge {
+    wait(1s)
+    expect tab.texts(css("h1, .advice")) == [
+      "Who ate the sponge cake?",
+      "Freeze on something that blames the cat or the toddler, and let her see you stare.",
+    ]
+  }
+
+  for size in windows {
+    frame = resize(tab, size)
+    expect are_inside(tab, ["h1", ".places", ".stage", ".case", ".hold", ".advice"], frame)
+    expect are_apart(tab, ["h1", ".advice"], [".table", ".clock, .legend"])
+    expect are_inside(tab, [".count"], tab.bounding_box(css(".case")))
+    expect not tab.overflows_horizontally(css(".case"))
   }
 }
 
-test "the key fits under the room, beside or below the longest advice" with test_tabs {
+test "the key fits under the room, beside or below the longest advice" {
   set_time_limit(120s)
   tab = open_tab("/?room=1")
   tab.click(first_cake)
   expect tab.has_text(css(".advice"), "Freeze on something")
-  for (width, height) in [(320, 568), (360, 640), (390, 844), (740, 1000), (1024, 560)] {
-    tab.resize(width, height)
-    expect not tab.overflows_horizontally(css("html"))
+
+  // A sideways window has no key.
+  for size in upright + small_and_wide + roomy {
+    frame = resize(tab, size)
     table = tab.bounding_box(css(".table"))
-    for words in [css(".legend"), css(".advice")] {
-      box = tab.bounding_box(words)
-      expect is_in_window(tab, words, width, height) and not box.overlaps(table)
-      expect table.x <= box.x and box.x + box.width <= table.x + table.width + 0.5
-    }
+    column = BoundingBox { ..frame, x: table.x, width: table.width + 0.5 }
+    words = [".legend", ".advice"]
+    expect are_inside(tab, words, frame) and are_inside(tab, words, column)
+    expect are_apart(tab, words, [".table"]) and not tab.overflows_horizontally(css("html"))
   }
 }
 
-test "the longest briefing fits on phones and laptops, and leaves the cards in view"
-    with test_tabs {
+test "the shortest and the longest briefing fit, and leave the cards in view" {
   set_time_limit(120s)
+  night = each(Night.sponge, Night.wedding)
   tab = open_tab("/?room=1")
-  tab.click("Wedding cake, 0 of 3 stars")
-  for (width, height) in [
-    (320, 568), (390, 844), (568, 280), (844, 390), (820, 1100), (1366, 650),
-  ] {
-    tab.resize(width, height)
-    expect is_in_window(tab, css(".briefing"), width, height)
-    expect not tab.overflows_horizontally(css(".briefing"))
-    expect not tab.bounding_box(css(".briefing")).overlaps(tab.bounding_box(css(".places")))
+  tab.click("{night.cake}, 0 of 3 stars")
+  (words, buttons) = (".briefing :is(p, li)", ".briefing button")
+  for size in windows {
+    frame = resize(tab, size)
+    expect are_inside(tab, [".briefing"], frame) and are_apart(tab, [".briefing"], [".places"])
+    expect are_inside(tab, [words, buttons], tab.bounding_box(css(".briefing")))
+    expect are_apart(tab, [buttons], [words]) and not tab.overflows_horizontally(css(".briefing"))
   }
 }
 
-test "in a small, wide window, the briefing, the heading, the advice and the counts are whole"
-    with test_tabs {
+test "Ready and Away fit on a helper's card, and don't move the room" {
   set_time_limit(120s)
-  (width, height) = each((640, 600), (540, 520))
-  tab = open_tab("/?room=1")
-  tab.resize(width, height)
-  tab.click(first_cake)
-  expect are_inside(tab, ".briefing :is(p, button)", ".briefing")
-  tab.click("Act natural")
-  wait(1s)
-  expect tab.texts(css("h1, .advice")) == [
-    "Who ate the sponge cake?",
-    "Freeze on something that blames the cat or the toddler, and let her see you stare.",
-  ]
-  expect is_in_window(tab, css("h1"), width, height)
-  expect is_in_window(tab, css(".advice"), width, height)
-  expect are_apart(tab, "h1, .advice", ".table, .clock, .legend")
-  expect are_inside(tab, ".count", ".case")
-}
-
-test "in a small, wide window, the longest briefing's buttons cover none of its words"
-    with test_tabs {
-  set_time_limit(120s)
-  tab = open_tab("/?room=1")
-  tab.resize(540, 520)
-  tab.click("Wedding cake, 0 of 3 stars")
-  expect are_apart(tab, ".briefing button", ".briefing :is(p, li)")
-  expect are_apart(tab, ".briefing", ".places")
-}
-
-test "Ready and Away can be read on a phone, and don't move the room" with test_tabs {
-  set_time_limit(120s)
-  sizes = [(320, 568), (390, 844), (740, 360), (1280, 720)]
   var replay = Replay(:carrot, 0, [tap(1.7s), tap(2.3s)])
-  stages = sizes.map(((width, height)) => {
-    replay.tab.resize(width, height)
-    replay.tab.bounding_box(css(".stage"))
+  tab = replay.tab
+  stages = windows.map(size => {
+    _ = resize(tab, size)
+    tab.bounding_box(css(".stage"))
   })
 
   for (time, word) in [(2.1s, "Ready"), (2.8s, "Away")] {
     replay.play_until(time)
-    for i, (width, height) in sizes {
-      replay.tab.resize(width, height)
-      card = replay.tab.bounding_box(css(".place-cat"))
-      label = replay.tab.bounding_box(css(".place-cat small", text: word))
+    for i, size in windows {
+      _ = resize(tab, size)
+      label = tab.bounding_box(css(".place-cat small", text: word))
       expect label.width >= 30.0 and label.height >= 11.0
-      expect card.x <= label.x and label.x + label.width <= card.x + card.width
-      expect not replay.tab.overflows_horizontally(css(".place-cat small"))
-      expect replay.tab.bounding_box(css(".stage")) == stages[i]
+      expect are_inside(tab, [".place-cat small"], tab.bounding_box(css(".place-cat")))
+      expect not tab.overflows_horizontally(css(".place-cat small"))
+      expect tab.bounding_box(css(".stage")) == stages[i]
     }
   }
 }
