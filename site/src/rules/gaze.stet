@@ -18,6 +18,8 @@ pub table Pace | interest: Int {
   frozen       | 5
 }
 
+claim every pace: Pace { (pace.interest > 0) == (pace != :drifting) }
+
 // All that the owner can see in the dog's face in one tick.
 pub data Glimpse { sight: Sight, pace: Pace }
 
