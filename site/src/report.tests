@@ -50,6 +50,7 @@ fn expect_notebook(tab: BrowserTab, notes: [Note]) {
   }
 }
 
+// This game is README.md's example.
 test "a dog who's caught reads just the clues that she found, in order" {
   set_time_limit(120s)
   tab = stare_at_toddler()
