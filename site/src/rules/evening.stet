@@ -81,6 +81,7 @@ pub fn Evening.step(edit self, is_held: Bool) -> Finding? {
   claim shows_her_only_the_eyes(old self, self, result)
   claim reopens_only_by_slow_eyes(old self, self, result)
   claim ends_a_search_at_her_goal(old self, self, result)
+  claim leaves_nothing_where_she_searched(self, result)
   claim notes_what_she_finds(old self, self, result)
   claim takes_what_she_finds(old self, self, result)
   claim follows_the_press(old self, self, is_held)

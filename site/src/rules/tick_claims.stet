@@ -57,12 +57,16 @@ spec fn reopens_only_by_slow_eyes(before: Evening, after: Evening, finding: Find
   }
 }
 
-// She's standing at her goal as a search ends, and leaves nothing to be found there.
+// She's standing at her goal as a search ends.
 spec fn ends_a_search_at_her_goal(before: Evening, after: Evening, finding: Finding?) -> Bool {
   some(:search(place, _)) = finding else return true
-  place == before.owner.goal()
-    and after.owner.position == place.stand
-    and after.hidden_at(place) is none
+  place == before.owner.goal() and after.owner.position == place.stand
+}
+
+spec fn leaves_nothing_where_she_searched(after: Evening, finding: Finding?) -> Bool {
+  every place: Place {
+    not is_search_of(finding, place) or after.hidden_at(place) is none
+  }
 }
 
 // A note is only ever added at the end, at the moment that she finds its clue. A search finds
