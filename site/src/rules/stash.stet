@@ -48,7 +48,7 @@ type MinorItem = Item where it != :plate
 const traces_of_dog: List<MinorItem> = [:paw_print, :collar]
 
 // A place hides one thing or nothing. `last_plate_place` is where the plate was last put, even if
-// it has been taken since. Evening.plate_place says whether it's still there.
+// it has been taken since. Evening.plate_place is none while the toddler has it.
 pub type Stash { items: [Item?; room.place_count], pub readonly last_plate_place: Place }
   claim every place in Place.all { @items[Int(place)] != :plate or place == @last_plate_place }
   claim @last_plate_place is not :cat | :toddler
